@@ -1,0 +1,30 @@
+// What the mountainside is made of.
+import ./grid { Spot, cell_count }
+
+// Roughness is how far a meter feels to a hiker, as a percentage of a meter of good trail.
+// Looseness is how many stones a hairpin digs out, and drag is how much speed a rolling stone loses
+// in a row.
+pub table Cover | roughness: Int | looseness: Int | drag: Int {
+  meadow        | 140            | 2              | 150
+  scree         | 200            | 9              | 85
+  forest        | 620            | 1              | 520
+  crag          | 1100           | 5              | 60
+  sky           | 100_000        | 0              | 0
+}
+
+pub data Patch {
+  cover: Cover,
+  // This is in centimeters above the valley, before any rain.
+  level: Int,
+}
+
+pub fn Patch.height(self) -> Int { @level }
+
+pub type Ground { patches: List<Patch> }
+  claim @patches.size == cell_count
+
+pub fn Ground.new(patch_at: fn(Spot) -> Patch) -> Ground {
+  Ground { patches: grid.all_spots().map(spot => patch_at(spot)) }
+}
+
+pub fn Ground.at(self, spot: Spot) -> Patch { @patches[spot.index()] }
