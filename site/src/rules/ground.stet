@@ -20,6 +20,8 @@ pub data Patch {
 
 pub fn Patch.height(self) -> Int { @level }
 
+pub fn Patch.drag(self) -> Int { @cover.drag }
+
 pub type Ground { patches: List<Patch> }
   claim @patches.size == cell_count
 
