@@ -16,11 +16,17 @@ pub data Patch {
   cover: Cover,
   // This is in centimeters above the valley, before any rain.
   level: Int,
+  is_trail: Bool = false,
 }
 
 pub fn Patch.height(self) -> Int { @level }
 
-pub fn Patch.drag(self) -> Int { @cover.drag }
+// A trail is a level shelf, so it tends to catch whatever rolls onto it.
+const trail_drag = 420
+
+pub fn Patch.drag(self) -> Int {
+  if @is_trail { trail_drag } else { @cover.drag }
+}
 
 pub type Ground { patches: List<Patch> }
   claim @patches.size == cell_count
@@ -30,3 +36,5 @@ pub fn Ground.new(patch_at: fn(Spot) -> Patch) -> Ground {
 }
 
 pub fn Ground.at(self, spot: Spot) -> Patch { @patches[spot.index()] }
+
+pub fn Ground.dig(edit self, spot: Spot) { @patches[spot.index()].is_trail = true }

@@ -1,0 +1,83 @@
+// The crew's way up the mountain: the turns that it's told to make, and the stones that it digs
+// out.
+import random { Rng }
+import ./ground { Ground }
+import ./stones { Rockfall }
+import ./trail { Heading, Trail }
+
+pub type Climb {
+  pub readonly ground: Ground,
+  pub readonly trail: Trail,
+  pub readonly rockfall: Rockfall,
+  // The crew turns at most once in a step, so a press that comes too soon waits here.
+  pub readonly turns_owed: Int,
+  rng: Rng,
+}
+  claim @turns_owed >= 0
+
+pub fn Climb.new(take ground: Ground, seed: u64) -> Climb {
+  trail = Trail()
+  for step in trail.steps { ground.dig(step) }
+  Climb { ground, trail, rockfall: Rockfall(), turns_owed: 0, rng: random.new(seed) }
+}
+
+pub fn Climb.call_turn(edit self) {
+  claim identical(self, Climb { ..old self, turns_owed: old @turns_owed + 1 })
+
+  @turns_owed += 1
+}
+
+// Which way the crew will dig next.
+pub fn Climb.next_heading(self) -> Heading {
+  spec ahead = @trail.heading()
+
+  // The crew never gets stuck below the summit.
+  claim @trail.is_finished() or @trail.has_room(result)
+
+  // Only a press or the edge of the mountain turns it, and a press does wherever there's room.
+  claim if @turns_owed == 0 and @trail.has_room(ahead) { result == ahead }
+  claim if @turns_owed > 0 and @trail.has_room(ahead.reversed()) { result != ahead }
+
+  heading = @trail.heading()
+  wanted = if @turns_owed > 0 { heading.reversed() } else { heading }
+  if @trail.has_room(wanted) { wanted } else { wanted.reversed() }
+}
+
+// Digs one step of trail, unless the crew is at the summit.
+pub fn Climb.advance(edit self) {
+  claim if old @trail.is_finished() { identical(self, old self) }
+  claim if not old @trail.is_finished() {
+    @trail.steps.size == old @trail.steps.size + 1 and @trail.heading() == old @next_heading()
+  }
+
+  // A press is used up by a hairpin, and by nothing else.
+  claim @turns_owed
+    == if @trail.heading() == old @trail.heading() {
+      old @turns_owed
+    } else {
+      max(old @turns_owed - 1, 0)
+    }
+
+  if @trail.is_finished() { return }
+  heading = @next_heading()
+  is_hairpin = heading != @trail.heading()
+  if is_hairpin and @turns_owed > 0 { @turns_owed -= 1 }
+
+  here = @trail.end()
+  looseness = @ground.at(here).cover.looseness
+  stones = if is_hairpin {
+    looseness
+  } else if @rng.below(digs_per_hairpin) < looseness {
+    1
+  } else {
+    0
+  }
+
+  for _ in 0..stones { @rockfall.dislodge(@ground, here, edit @rng) }
+
+  @trail.extend(heading)
+  @ground.dig(@trail.end())
+}
+
+// On average, this many ordinary steps dislodge as many stones as one hairpin.
+const digs_per_hairpin = 18
