@@ -1,0 +1,29 @@
+import random
+import ./ground { Cover, Patch }
+import ./slopes { even_slope }
+
+const straight_up: List<Spot> = List.filled_by(4, row => Spot { column: 9, row })
+const traverse: List<Spot> = List.filled_by(4, row => Spot { column: 9 + row, row })
+
+test "going straight up is short and steep, and feels longer on rougher ground" {
+  (cover, distance) = each((Cover.meadow, 840), (Cover.scree, 1200), (Cover.forest, 3720))
+  expect effort_of(even_slope(cover), Rockfall(), straight_up)
+    == Effort { distance, steepness: 150 }
+}
+
+test "a traverse on the trail is long and gentle, whatever it was dug through" {
+  var ground = even_slope(each(Cover.meadow, Cover.crag))
+  for step in traverse { ground.dig(step) }
+  expect effort_of(ground, Rockfall(), traverse) == Effort { distance: 1896, steepness: 45 }
+}
+
+test "one stone on the trail is stepped over, but two bury it" {
+  // Stones stay where they're put on a slope that leans the other way.
+  var ground = Ground(spot => Patch { cover: :meadow, level: -100 * spot.row })
+  var rockfall = Rockfall(), rng = random.new(1)
+  for step in traverse { ground.dig(step) }
+  rockfall.dislodge(ground, traverse[2], edit rng)
+  expect effort_of(ground, rockfall, traverse).distance == 1896
+  rockfall.dislodge(ground, traverse[2], edit rng)
+  expect effort_of(ground, rockfall, traverse).distance == 632 + 1390 + 632
+}
