@@ -27,3 +27,13 @@ test "one stone on the trail is stepped over, but two bury it" {
   rockfall.dislodge(ground, traverse[2], edit rng)
   expect effort_of(ground, rockfall, traverse).distance == 632 + 1390 + 632
 }
+
+test "trampling makes a shortcut easier, up to a point" {
+  (hikers, distance) = each((10, 1050), (20, 900), (90, 900))
+  var ground = even_slope(:scree)
+  for _ in 0..hikers {
+    for spot in straight_up { ground.trample(spot) }
+  }
+
+  expect effort_of(ground, Rockfall(), straight_up).distance == distance
+}

@@ -17,9 +17,14 @@ pub data Patch {
   // This is in centimeters above the valley, before any rain.
   level: Int,
   is_trail: Bool = false,
+  // How many hikers have crossed it, if it's off the trail.
+  footfalls: Int = 0,
+  // How many centimeters of it the rain has carried away.
+  gully: Int = 0,
+  is_washed_out: Bool = false,
 }
 
-pub fn Patch.height(self) -> Int { @level }
+pub fn Patch.height(self) -> Int { @level - @gully }
 
 // A trail is a level shelf, so it tends to catch whatever rolls onto it.
 const trail_drag = 420
@@ -38,3 +43,17 @@ pub fn Ground.new(patch_at: fn(Spot) -> Patch) -> Ground {
 pub fn Ground.at(self, spot: Spot) -> Patch { @patches[spot.index()] }
 
 pub fn Ground.dig(edit self, spot: Spot) { @patches[spot.index()].is_trail = true }
+
+pub fn Ground.trample(edit self, spot: Spot) {
+  edit patch = @patches[spot.index()]
+  if not patch.is_trail { patch.footfalls += 1 }
+}
+
+pub fn Ground.erode(edit self, spot: Spot, depth: Int) {
+  // Rain only cuts where hikers have broken the ground, and never builds it up.
+  proved require @at(spot).footfalls > 0 and depth >= 0
+
+  @patches[spot.index()].gully += depth
+}
+
+pub fn Ground.wash_out(edit self, spot: Spot) { @patches[spot.index()].is_washed_out = true }

@@ -11,15 +11,22 @@ const sight = 40
 // A straight scramble from one step of the trail to a later one, with the effort of each way there.
 pub data Shortcut { from: Int, to: Int, path: List<Spot>, scramble: Effort, by_trail: Effort }
 
-// Whether a shortcut joins two steps of this trail, and its efforts are those of the ground today.
+// Whether it leaves this trail at one step, and comes back to it at a later one.
+pub spec fn Shortcut.fits(self, trail: Trail) -> Bool {
+  0 <= @from < @to < trail.steps.size
+    and @path.size == @to - @from + 1
+    and @path[0] == trail.steps[@from]
+    and @path[@to - @from] == trail.steps[@to]
+}
+
+// Whether its efforts are those of this trail, on the ground as it is today.
 pub spec fn is_true_to(
   shortcut: Shortcut,
   ground: Ground,
   rockfall: Rockfall,
   trail: Trail,
 ) -> Bool {
-  0 <= shortcut.from < shortcut.to < trail.steps.size
-    and shortcut.path == line(trail.steps[shortcut.from], trail.steps[shortcut.to])
+  shortcut.fits(trail)
     and shortcut.scramble == effort_of(ground, rockfall, shortcut.path)
     and shortcut.by_trail == effort_of(ground, rockfall, trail.steps[shortcut.from..=shortcut.to])
 }
@@ -56,6 +63,11 @@ fn cuts_corner(trail: Trail, from: Int, to: Int) -> Bool {
 
 // Returns a spot in each row from `start` to `end`.
 fn line(start: Spot, end: Spot) -> List<Spot> {
+  proved require start.row < end.row
+  claim result.size == end.row - start.row + 1
+    and result[0] == start
+    and result[result.size - 1] == end
+
   List.filled_by(end.row - start.row + 1, i => {
     row = start.row + i
     Spot { column: column_on_line(start, end, row), row }

@@ -1,0 +1,49 @@
+import ./climb { Climb }
+import ./grid { Row }
+import ./ground { Cover }
+import ./shortcuts { find_shortcuts }
+import ./slopes { climbed, even_slope, zigzag }
+import ./stones { Rockfall }
+
+fn walk_up(hiker: Hiker, cover: Cover, presses: [Int]) -> Walk {
+  climb = climbed(Climb(even_slope(cover), 1), presses)
+  hiker.walk(climb.trail, find_shortcuts(climb.ground, Rockfall(), climb.trail))
+}
+
+fn typical(kind: Kind) -> Hiker {
+  Hiker { kind, haste: kind.haste * 100, caution: kind.caution * 100, scruple: kind.scruple * 100 }
+}
+
+test "long legs across a meadow tempt everyone but the strollers" {
+  kind = each(Kind.all)
+  expect walk_up(typical(kind), :meadow, zigzag(20)).taken.is_empty() == (kind == :stroller)
+}
+
+test "the same legs through a forest tempt nobody" {
+  expect walk_up(typical(each(Kind.all)), :forest, zigzag(20)).taken.is_empty()
+}
+
+test "short legs aren't worth cutting" {
+  expect walk_up(typical(each(Kind.all)), :meadow, zigzag(3)).taken.is_empty()
+}
+
+test "a shortcut that only ties with the trail isn't taken" {
+  trail = climbed(Climb(even_slope(:meadow), 1), [2]).trail
+  path: List<Spot> = [trail.steps[1], Spot { column: 27, row: 2 }, trail.steps[3]]
+  by_trail = Effort { distance: 100, steepness: 10 }
+  (steepness, is_taken) = each((29, true), (30, false))
+  cut = Shortcut { from: 1, to: 3, path, scramble: Effort { distance: 40, steepness }, by_trail }
+  walk = Hiker { kind: :runner, haste: 1, caution: 3, scruple: 0 }.walk(trail, [cut])
+  expect walk.path[2].column == if is_taken { 27 } else { 28 }
+}
+
+test "a hiker goes from the trailhead to the summit without a jump" (
+  presses: List<Row>,
+  kind: Kind,
+) {
+  rows = presses.map(row => Int(row))
+  path = walk_up(typical(kind), :meadow, rows).path
+  trail = climbed(Climb(even_slope(:meadow), 1), rows).trail
+  expect (path[0], path[path.size - 1]) == (trail.steps[0], trail.end())
+  for i in 1..path.size { expect path[i].below().has(path[i - 1]) }
+}
