@@ -80,4 +80,4 @@ pub fn Climb.advance(edit self) {
 }
 
 // On average, this many ordinary steps dislodge as many stones as one hairpin.
-const digs_per_hairpin = 18
+const digs_per_hairpin = 28

@@ -31,8 +31,8 @@ test "any presses lead to the summit, and the ground is dug along the trail alon
   expect all_spots().filter(spot => climb.ground.at(spot).is_trail) == climb.trail.steps
 }
 
-test "a hairpin in scree digs out nine stones, and one in a meadow two" {
-  (cover, stones) = each((Cover.scree, 9), (Cover.meadow, 2))
+test "a hairpin in scree digs out 14 stones, and one in a meadow 5" {
+  (cover, stones) = each((Cover.scree, 14), (Cover.meadow, 5))
   var climb = Climb(even_slope(cover), 1)
   climb.call_turn()
   climb.advance()

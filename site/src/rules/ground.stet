@@ -5,10 +5,10 @@ import ./grid { Spot, cell_count }
 // Looseness is how many stones a hairpin digs out, and drag is how much speed a rolling stone loses
 // in a row.
 pub table Cover | roughness: Int | looseness: Int | drag: Int {
-  meadow        | 140            | 2              | 150
-  scree         | 200            | 9              | 85
-  forest        | 620            | 1              | 520
-  crag          | 1100           | 5              | 60
+  meadow        | 140            | 5              | 125
+  scree         | 200            | 14             | 75
+  forest        | 620            | 3              | 420
+  crag          | 1100           | 8              | 50
   sky           | 100_000        | 0              | 0
 }
 
@@ -27,7 +27,7 @@ pub data Patch {
 pub fn Patch.height(self) -> Int { @level - @gully }
 
 // A trail is a level shelf, so it tends to catch whatever rolls onto it.
-const trail_drag = 420
+const trail_drag = 560
 
 pub fn Patch.drag(self) -> Int {
   if @is_trail { trail_drag } else { @cover.drag }

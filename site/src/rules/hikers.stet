@@ -8,9 +8,9 @@ import ./trail { Trail }
 // Haste is how much someone minds distance, and caution is how much they mind steepness. Scruple is
 // how much a shortcut has to save before they'll step off the trail for it.
 pub table Kind | label: Str     | per_month: Int | haste: Int | caution: Int | scruple: Int {
-  runner       | "Fell runners" | 4              | 12         | 15           | 30_000
-  day_hiker    | "Day hikers"   | 10             | 10         | 30           | 27_000
-  backpacker   | "Backpackers"  | 7              | 10         | 50           | 24_000
+  runner       | "Fell runners" | 4              | 12         | 15           | 36_000
+  day_hiker    | "Day hikers"   | 10             | 10         | 30           | 33_000
+  backpacker   | "Backpackers"  | 7              | 10         | 50           | 28_000
   stroller     | "Strollers"    | 4              | 8          | 75           | 16_000
 }
 

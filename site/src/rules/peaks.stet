@@ -6,11 +6,11 @@ import ./ground { Cover, Ground, Patch }
 
 // The higher a mountain's number for scree, forest or crag, the more of it there is.
 pub table Peak | title: Str        | seed: u64 | scree: F64 | forest: F64 | crag: F64 {
-  larch        | "Larch Knob"      | 11        | -0.22      | -0.05       | -0.5
+  larch        | "Larch Knob"      | 11        | -0.2       | -0.15       | -0.5
   marmot       | "Marmot Ridge"    | 23        | -0.1       | -0.2        | -0.42
-  cinder       | "Cinder Cone"     | 37        | 0.08       | -0.36       | -0.4
-  shepherd     | "Shepherd's Fell" | 41        | -0.25      | -0.42       | -0.45
   rattle       | "Old Rattlebones" | 59        | 0.25       | -0.45       | -0.3
+  shepherd     | "Shepherd's Fell" | 41        | -0.25      | -0.42       | -0.45
+  cinder       | "Cinder Cone"     | 37        | 0.08       | -0.36       | -0.4
 }
 
 pub const middle_column = columns / 2

@@ -1,0 +1,52 @@
+// How much of the trail is still in use when the season ends.
+import ./effort { is_buried }
+import ./grid { Spot }
+import ./hikers { Kind }
+import ./season { Month, Season }
+
+pub table Fate | label: Str {
+  in_use       | "In use"
+  bypassed     | "Bypassed"
+  buried       | "Buried"
+  washed_out   | "Washed out"
+}
+
+// A step is in use if it's sound, and most of the month's hikers walked on it.
+pub fn fate_of(step: Spot, month: Month) -> Fate {
+  if is_buried(month.rockfall, step) { return :buried }
+  if month.ground.at(step).is_washed_out { return :washed_out }
+  walkers = month.walks.count(walk => walk.path[step.row] == step)
+  if walkers * 2 > month.walks.size { :in_use } else { :bypassed }
+}
+
+pub type Percent = Int where 0 <= it <= 100
+
+// The fate of each step of the trail.
+pub type Score { pub readonly fates: List<Fate> }
+  claim @fates.size > 0
+
+pub fn Score.new(season: Season) -> Score {
+  Score { fates: season.trail.steps.map(step => fate_of(step, season.last_month())) }
+}
+
+pub fn Score.steps(self, fate: Fate) -> Int { @fates.count(other => other == fate) }
+
+// This is rounded down, so only a trail that's wholly in use scores 100.
+pub fn Score.percent(self) -> Percent {
+  claim result * @fates.size <= 100 * @steps(:in_use) < (result + 1) * @fates.size
+  claim (result == 100) == @fates.all(fate => fate == :in_use)
+
+  100 * @steps(:in_use) / @fates.size
+}
+
+// The scores that earn one, two and three stars.
+pub const star_scores: List<Int> = [50, 65, 80]
+
+pub fn stars_for(percent: Percent) -> Int { star_scores.count(least => percent >= least) }
+
+// How many hikers of this kind left the trail at least once.
+pub fn cutters(season: Season, kind: Kind) -> Int {
+  season.months.sum(
+    month => month.walks.count(walk => walk.hiker.kind == kind and not walk.taken.is_empty())
+  )
+}
