@@ -1,5 +1,155 @@
 @import "stet/look";
 
-/* The build works out the page's colors from this one. `stet doc PAGE-PARTS.look` has the other settings, and the classes. */
-@palette { color: #2a5bd7 }
-canvas { width: 640px }
+@palette { color: #f0a63c; gray: warm }
+
+:root {
+  --font-heading: Rockwell, "Roboto Slab", Charter, Georgia, serif;
+  --radius: 10px;
+  --night: #16241f;
+  --cream: #fff0c8;
+  --gold: #f4b942;
+  --faint: #b5c2b4;
+  --well: #ffffff0f;
+  --seam: #ffffff24;
+}
+
+body {
+  background: radial-gradient(ellipse at 50% 30%, #243a31, var(--night) 75%) fixed var(--night);
+}
+
+/* On a wide screen the mountain is as tall as the window, with everything else beside it. */
+.game {
+  --stage-width: min((100dvh - 40px) * 0.8, 100vw - 420px);
+  display: grid;
+  grid-template: "stage header" auto "stage panel" 1fr / auto 340px;
+  gap: 16px 36px;
+  justify-content: center;
+  align-content: center;
+  box-sizing: border-box;
+  padding: 20px;
+  color: #f6f1e4;
+  background: none;
+  outline: none;
+}
+
+.game > header {
+  grid-area: header;
+  display: flex;
+  align-items: start;
+  justify-content: space-between;
+}
+
+h1 {
+  font-size: 2.1rem;
+  line-height: 1.05;
+  color: var(--cream);
+}
+
+h2 { font-size: 1.4rem }
+
+.stage {
+  grid-area: stage;
+  position: relative;
+  align-self: start;
+  width: var(--stage-width);
+  overflow: hidden;
+  border-radius: 14px;
+  box-shadow: 0 16px 50px #0008;
+  user-select: none;
+  -webkit-user-select: none;
+  -webkit-tap-highlight-color: transparent;
+}
+
+canvas {
+  display: block;
+  width: 100%;
+  height: auto;
+  aspect-ratio: 4 / 5;
+}
+
+.stage[data-phase="ready"] canvas { cursor: pointer }
+.stage[data-phase="climbing"] canvas { cursor: pointer; touch-action: none }
+
+.caption, .curtain span {
+  padding: 8px 18px;
+  border-radius: 99px;
+  background: #16241fe0;
+  color: var(--cream);
+  font-weight: 600;
+  white-space: nowrap;
+}
+
+.caption {
+  position: absolute;
+  top: 14px;
+  left: 50%;
+  translate: -50%;
+  pointer-events: none;
+}
+
+.curtain {
+  position: absolute;
+  inset: 0;
+  display: grid;
+  place-content: center;
+  width: 100%;
+  height: 100%;
+  background: #16241f55;
+}
+
+.curtain span { display: flex; align-items: center; gap: 8px; font-size: 1.3rem }
+
+.panel {
+  grid-area: panel;
+  display: flex;
+  flex-direction: column;
+  gap: 14px;
+}
+
+.panel .row > button { flex: 1 }
+.lead { color: var(--faint) }
+
+button { touch-action: manipulation }
+button.big { min-height: 52px; font-size: 1.1rem; font-weight: 700 }
+button.primary { background: var(--gold); color: #2a1c08 }
+
+progress { width: 100% }
+
+.peaks { display: grid; gap: 4px; padding: 0; border: 0 }
+.peaks legend, h3 {
+  font: 700 0.75rem var(--font-sans);
+  letter-spacing: 0.08em;
+  text-transform: uppercase;
+  color: var(--faint);
+}
+
+.peaks label {
+  display: flex;
+  align-items: center;
+  gap: 10px;
+  margin: 0;
+  padding: 7px 12px;
+  border: 1px solid transparent;
+  border-radius: var(--radius);
+  background: var(--well);
+  cursor: pointer;
+}
+
+.peaks label:has(:checked) { border-color: var(--gold) }
+
+.figures { display: flex; gap: 6px; margin: 0 }
+.figures div { flex: 1; padding: 8px 12px; border-radius: var(--radius); background: var(--well) }
+.figures dt { font-size: 0.8rem; color: var(--faint) }
+.figures dd { margin: 0; font-size: 1.25rem; font-weight: 700; font-variant-numeric: tabular-nums }
+
+@media (max-width: 760px) and (orientation: portrait) {
+  .game {
+    --stage-width: 100%;
+    grid-template: "header" "stage" "panel" / minmax(0, 520px);
+    gap: 10px;
+    padding: 10px 10px 24px;
+  }
+
+  .game > header { align-items: center }
+  h1 { font-size: 1.3rem }
+}

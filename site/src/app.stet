@@ -1,21 +1,59 @@
-import browser
-import ./picture/layout
-import ./picture/mountain
-import ./picture/pen { pen_for }
-import ./rules/peaks { Peak }
+// The Switchback Builder: lay a trail up a mountain, and see whether hikers and rain respect it.
+import widgets/shortcuts { Command }
+import ./game
+import ./panel { Trailhead, Worksite }
+import ./stage { Stage }
 
-var peak = Peak.larch
+type Action = start | turn | pause | resume | start_over
 
-fn show(canvas: HTMLCanvasElement) {
-  pen = pen_for(canvas) else return
-  pen.draw_image(mountain.paint(@peak), 0, 0, layout.width, layout.height)
+const all_commands: List<Command<Action>> = [
+  Command { id: :start, label: "Start digging", keys: "space" },
+  Command { id: :turn, label: "Turn", keys: "space" },
+  Command { id: :resume, label: "Carry on", keys: "space" },
+  Command { id: :pause, label: "Pause", keys: "p" },
+  Command { id: :resume, label: "Carry on", keys: "p" },
+  Command { id: :start_over, label: "Start over", keys: "r" },
+]
+
+live commands = all_commands.filter(command => applies(command.id))
+
+fn applies(action: Action) -> Bool {
+  match action {
+    :start => game.phase == :ready
+    :turn => game.phase is :climbing | :summit and not game.is_paused
+    :pause => game.is_under_way and not game.is_paused
+    :resume => game.is_paused
+    :start_over => game.phase != :ready
+  }
+}
+
+fn perform(action: Action) {
+  match action {
+    :start => game.start()
+    :turn => game.turn()
+    :pause => game.pause()
+    :resume => game.resume()
+    :start_over => game.choose(game.peak)
+  }
 }
 
 view Page() {
-  <main>
-    <canvas key={@peak} role="img" aria-label={@peak.title} on.mount={show(element)}></canvas>
-    for choice in Peak.all {
-      <button on.click={@peak = choice}>{choice.title}</button>
-    }
+  var listener = shortcuts.Listener()
+
+  // A key that's held down counts as one press.
+  fn hear(event: KeyEvent) {
+    action = @listener.press(event, @commands) else return
+    if not event.repeat { perform(action) }
+  }
+
+  <main class="game dark" on.keydown={hear(event)}>
+    <header><h1>"The Switchback Builder"</h1></header>
+    <Stage/>
+    <section class="panel">
+      match game.phase {
+        :ready => <Trailhead/>
+        :climbing | :summit => <Worksite/>
+      }
+    </section>
   </main>
 }

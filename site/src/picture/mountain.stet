@@ -9,7 +9,14 @@ import ./layout { Point, column_width, foot, point_of, row_height, width }
 import ./moods { Mood, mood_of }
 import ./pen { Pen, line, outline, oval, pen_for, polygon, wash }
 
-pub fn paint(peak: Peak) -> HTMLCanvasElement {
+var paintings = Map<Peak, HTMLCanvasElement>()
+
+pub fn draw(pen: Pen, peak: Peak) {
+  if not @paintings.has(peak) { @paintings[peak] = paint(peak) }
+  if @paintings.get(peak) is some(painting) { pen.draw_image(painting, 0, 0, width, layout.height) }
+}
+
+fn paint(peak: Peak) -> HTMLCanvasElement {
   canvas = document.create_element("canvas")
   if pen_for(canvas) is some(pen) { draw_scene(pen, peak) }
   canvas

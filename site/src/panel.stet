@@ -1,0 +1,39 @@
+// What's beside the mountain, or below it on a phone.
+import icons { Icon }
+import ./game
+import ./rules/grid { top_row }
+import ./rules/peaks { Peak }
+
+pub view Trailhead() {
+  <p class="lead">
+    "Your crew digs steadily uphill, and each tap is a hairpin. Then a summer of hikers and rain decides how much of your trail survives."
+  </p>
+  <button class="primary big" on.click={game.start()}><Icon name={icons.pickaxe}/>"Start digging"</button>
+  <fieldset class="peaks">
+    <legend>"Mountain"</legend>
+    for peak in Peak.all {
+      <label>
+        <input type="radio" name="peak" checked={peak == game.peak} on.change={game.choose(peak)}/>
+        <span>{peak.title}</span>
+      </label>
+    }
+  </fieldset>
+}
+
+pub view Worksite() {
+  live climbed = game.progress.floor().to_int_clamped(0, top_row)
+
+  <h2>if game.phase == :summit { "Summit!" } else { {game.peak.title} }</h2>
+  <progress aria-label="Height climbed" max={top_row} value={@climbed}></progress>
+  <button class="primary big" disabled={game.phase == :summit or game.is_paused} on.click={game.turn()}>
+    <Icon name={icons.arrow_left_right}/>"Turn"
+  </button>
+  <dl class="figures">
+    <div><dt>"Steps dug"</dt><dd>"{@climbed + 1} of {top_row + 1}"</dd></div>
+    <div><dt>"Hairpins"</dt><dd>{game.climb.trail.hairpins()}</dd></div>
+  </dl>
+  <div class="row">
+    <button disabled={game.is_paused} on.click={game.pause()}><Icon name={icons.pause}/>"Pause"</button>
+    <button on.click={game.choose(game.peak)}><Icon name={icons.rotate_ccw}/>"Start over"</button>
+  </div>
+}

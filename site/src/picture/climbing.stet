@@ -1,0 +1,50 @@
+// What's drawn over the mountain while the crew is at work.
+import browser
+import ../rules/climb { Climb }
+import ../rules/grid { top_row }
+import ../rules/peaks
+import ./layout { Point, column_width, point_of, row_height }
+import ./path { draw_flag, draw_signpost, draw_tread, point_along }
+import ./pen { Pen, disc }
+import ./people { draw_digger }
+
+// `progress` is how many steps the crew has had time for, and goes on past the summit.
+pub fn draw_climb(pen: Pen, climb: Climb, progress: F64) {
+  points = climb.trail.steps.map(step => point_of(step))
+  reached = min(progress, F64(top_row))
+  dug = points[..=reached.floor().to_int_clamped(0, points.size - 1)]
+  draw_signpost(pen, points[0])
+  draw_tread(pen, dug + [point_along(points, reached)])
+  if progress >= F64(top_row) {
+    draw_flag(pen, points[top_row], min((progress - reached) / 5.0, 1.0))
+  } else {
+    draw_stakes(pen, climb)
+  }
+
+  draw_crew(pen, points, reached)
+}
+
+// A line of stakes shows where the crew is heading, and swings round as soon as a turn is called.
+fn draw_stakes(pen: Pen, climb: Climb) {
+  shift = F64(climb.next_heading().shift)
+  for ahead in 1..=5 {
+    row = climb.trail.end().row + ahead
+    if row > top_row or not peaks.is_on_mountain(climb.trail.end().column + climb.next_heading().shift * ahead, row) { break }
+    stake = point_of(climb.trail.end()).moved(shift * column_width * F64(ahead), -row_height * F64(ahead))
+    disc(pen, stake, 3.2 - 0.3 * F64(ahead), path.edge_color)
+    disc(pen, stake, 2.2 - 0.3 * F64(ahead), "#ffffff")
+  }
+}
+
+fn draw_crew(pen: Pen, points: [Point], reached: F64) {
+  for behind in [2.6, 1.3, 0.0] {
+    steps = reached - behind
+    if steps < 0.0 {
+      draw_digger(pen, points[0].moved(steps * column_width, steps * -row_height), 1.0, steps)
+    } else {
+      feet = point_along(points, steps)
+      facing = if feet.x < point_along(points, steps - 0.05).x { -1.0 } else { 1.0 }
+      draw_digger(pen, feet, facing, steps)
+    }
+  }
+}
