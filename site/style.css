@@ -45,7 +45,7 @@ h1 {
   color: var(--cream);
 }
 
-h2 { font-size: 1.4rem }
+h2 { margin: 0; font-size: 1.4rem }
 
 .stage {
   grid-area: stage;
@@ -110,10 +110,13 @@ canvas {
 .lead { color: var(--faint) }
 
 button { touch-action: manipulation }
+button:not(.primary, .plain, .ghost) { background: #ffffff1c }
+button:not(.primary, .plain, :disabled):hover { background: #ffffff30 }
 button.big { min-height: 52px; font-size: 1.1rem; font-weight: 700 }
 button.primary { background: var(--gold); color: #2a1c08 }
 
-progress { width: 100% }
+progress { width: 100%; background: var(--seam) }
+progress::-webkit-progress-bar { background: var(--seam) }
 
 .peaks { display: grid; gap: 4px; padding: 0; border: 0 }
 .peaks legend, h3 {
@@ -141,6 +144,19 @@ progress { width: 100% }
 .figures div { flex: 1; padding: 8px 12px; border-radius: var(--radius); background: var(--well) }
 .figures dt { font-size: 0.8rem; color: var(--faint) }
 .figures dd { margin: 0; font-size: 1.25rem; font-weight: 700; font-variant-numeric: tabular-nums }
+
+.group { display: grid; gap: 6px }
+.group h3 { margin: 0 }
+
+.guide { display: grid; gap: 7px; margin: 0; padding: 0; list-style: none; font-size: 0.875rem }
+.guide li { display: flex; align-items: center; gap: 10px; margin: 0; line-height: 1.3; color: var(--faint) }
+.guide p { margin: 0 }
+.guide b { color: var(--cream) }
+.guide i { flex: none; width: 30px; height: 30px; border-radius: 7px }
+.guide .meadow { background: radial-gradient(#fdf3c8 1px, #0000 1.5px) 2px 3px / 13px 11px #94b359 }
+.guide .scree { background: radial-gradient(#8f877f 1.2px, #0000 1.7px) 0 0 / 7px 5px #c3bbb0 }
+.guide .forest { background: conic-gradient(from 155deg at 50% 0, #1d3f2e 25deg, #4b8f5a 0 50deg, #0000 0) 0 0 / 10px 15px #2c5238 }
+.guide .crag { background: conic-gradient(from 135deg at 50% 15%, #46425a 40deg, #948d9c 0 90deg, #0000 0) 0 0 / 15px 15px #5d5868 }
 
 @media (max-width: 760px) and (orientation: portrait) {
   .game {

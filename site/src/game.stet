@@ -1,8 +1,6 @@
 // The state of the game, and the clock that moves it along.
-import ./rules/climb { Climb }
+import ./rules/climb { Climb, steps_per_second }
 import ./rules/peaks { Peak }
-
-pub const steps_per_second = 5.0
 
 pub type Phase = ready | climbing | summit
 

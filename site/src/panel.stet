@@ -3,6 +3,7 @@ import icons { Icon }
 import ./game
 import ./rules/grid { top_row }
 import ./rules/peaks { Peak }
+import ./rules/stones { Rockfall }
 
 pub view Trailhead() {
   <p class="lead">
@@ -18,6 +19,7 @@ pub view Trailhead() {
       </label>
     }
   </fieldset>
+  <FieldGuide/>
 }
 
 pub view Worksite() {
@@ -32,8 +34,33 @@ pub view Worksite() {
     <div><dt>"Steps dug"</dt><dd>"{@climbed + 1} of {top_row + 1}"</dd></div>
     <div><dt>"Hairpins"</dt><dd>{game.climb.trail.hairpins()}</dd></div>
   </dl>
+  <StoneCount rockfall={game.climb.rockfall}/>
   <div class="row">
     <button disabled={game.is_paused} on.click={game.pause()}><Icon name={icons.pause}/>"Pause"</button>
     <button on.click={game.choose(game.peak)}><Icon name={icons.rotate_ccw}/>"Start over"</button>
+  </div>
+  <FieldGuide/>
+}
+
+pub view StoneCount(rockfall: Rockfall) {
+  <div class="group">
+    <h3>"Stones"</h3>
+    <dl class="figures">
+      <div><dt>"Dislodged"</dt><dd>{rockfall.dislodged()}</dd></div>
+      <div><dt>"Resting"</dt><dd>{rockfall.resting()}</dd></div>
+      <div><dt>"Fallen off"</dt><dd>{rockfall.fallen}</dd></div>
+    </dl>
+  </div>
+}
+
+view FieldGuide() {
+  <div class="group">
+    <h3>"Reading the slope"</h3>
+    <ul class="guide">
+      <li><i class="meadow"></i><p><b>"Meadow"</b>" invites shortcuts. Keep your legs short here."</p></li>
+      <li><i class="scree"></i><p><b>"Scree"</b>" sheds stones at every turn. Cross it and keep going."</p></li>
+      <li><i class="forest"></i><p><b>"Forest"</b>" stops hikers and stones. It's the place to turn."</p></li>
+      <li><i class="crag"></i><p><b>"Crag"</b>" stops hikers, but stones fly off it."</p></li>
+    </ul>
   </div>
 }

@@ -36,3 +36,15 @@ pub fn color_at(tab: BrowserTab, selector: Str, column: Int, row: Int) -> (Int, 
 }
 
 pub const tread = (255, 240, 200)
+
+// Starts the climb, and turns the crew at each of these rows.
+pub fn play(tab: BrowserTab, presses: [Int]) {
+  tab.click("Start digging")
+  wait(100ms)
+  var row = 1
+  for next in presses {
+    wait(200ms * (next - row))
+    tab.press("space")
+    row = next
+  }
+}

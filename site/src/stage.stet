@@ -26,7 +26,9 @@ pub view Stage() {
     ></canvas>
     if game.phase == :ready { <p class="caption">"Tap the mountain to start"</p> }
     if game.is_paused {
-      <button class="plain curtain" on.click={game.resume()}><span><Icon name={icons.play}/>"Carry on"</span></button>
+      <button class="plain curtain" on.click={game.resume()}>
+        <span><Icon name={icons.play}/>"Carry on"</span>
+      </button>
     }
   </div>
 }

@@ -1,12 +1,15 @@
 // What's drawn over the mountain while the crew is at work.
 import browser
-import ../rules/climb { Climb }
+import ../rules/climb { Climb, steps_per_second }
+import ../rules/effort { is_buried }
 import ../rules/grid { top_row }
 import ../rules/peaks
+import ../rules/stones { Stone }
 import ./layout { Point, column_width, point_of, row_height }
-import ./path { draw_flag, draw_signpost, draw_tread, point_along }
+import ./path { draw_flag, draw_signpost, draw_tread, mark_step, point_along }
 import ./pen { Pen, disc }
 import ./people { draw_digger }
+import ./rubble { draw_stone, has_landed }
 
 // `progress` is how many steps the crew has had time for, and goes on past the summit.
 pub fn draw_climb(pen: Pen, climb: Climb, progress: F64) {
@@ -15,6 +18,7 @@ pub fn draw_climb(pen: Pen, climb: Climb, progress: F64) {
   dug = points[..=reached.floor().to_int_clamped(0, points.size - 1)]
   draw_signpost(pen, points[0])
   draw_tread(pen, dug + [point_along(points, reached)])
+  draw_rockfall(pen, climb, points, progress)
   if progress >= F64(top_row) {
     draw_flag(pen, points[top_row], min((progress - reached) / 5.0, 1.0))
   } else {
@@ -24,6 +28,24 @@ pub fn draw_climb(pen: Pen, climb: Climb, progress: F64) {
   draw_crew(pen, points, reached)
 }
 
+// A step isn't shown as buried while a stone is still on its way there.
+fn draw_rockfall(pen: Pen, climb: Climb, points: [Point], progress: F64) {
+  stones = climb.rockfall.stones
+  rolling = stones.filter(stone => not has_landed(stone, seconds_loose(stone, progress)))
+  for step in climb.trail.steps {
+    if is_buried(climb.rockfall, step) and not rolling.any(stone => stone.end() == step) {
+      mark_step(pen, points, step.row, path.buried_color)
+    }
+  }
+
+  for number, stone in stones { draw_stone(pen, stone, number, seconds_loose(stone, progress)) }
+}
+
+// A stone came loose as the crew left the row where its path begins.
+fn seconds_loose(stone: Stone, progress: F64) -> F64 {
+  max(progress - F64(stone.path[0].row), 0.0) / steps_per_second
+}
+
 // A line of stakes shows where the crew is heading, and swings round as soon as a turn is called.
 fn draw_stakes(pen: Pen, climb: Climb) {
   shift = F64(climb.next_heading().shift)
@@ -31,8 +53,8 @@ fn draw_stakes(pen: Pen, climb: Climb) {
     row = climb.trail.end().row + ahead
     if row > top_row or not peaks.is_on_mountain(climb.trail.end().column + climb.next_heading().shift * ahead, row) { break }
     stake = point_of(climb.trail.end()).moved(shift * column_width * F64(ahead), -row_height * F64(ahead))
-    disc(pen, stake, 3.2 - 0.3 * F64(ahead), path.edge_color)
-    disc(pen, stake, 2.2 - 0.3 * F64(ahead), "#ffffff")
+    disc(pen, stake, 4.2 - 0.35 * F64(ahead), path.edge_color)
+    disc(pen, stake, 3.1 - 0.35 * F64(ahead), "#ffffff")
   }
 }
 

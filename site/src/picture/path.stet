@@ -6,6 +6,7 @@ import ./layout { Point, point_of }
 import ./pen { Pen, line, polygon }
 
 pub const tread_color = "#fff0c8"
+pub const buried_color = "#d63a2a"
 pub const edge_color = "#5b3a1e"
 
 // `steps` may be fractional, and stops at the path's ends.
@@ -26,6 +27,14 @@ pub fn smoothed(path: [Spot]) -> List<Point> {
 pub fn draw_tread(pen: Pen, points: [Point]) {
   line(pen, points, edge_color, 7.5)
   line(pen, points, tread_color, 4.5)
+}
+
+// Paints over one step of the trail, from halfway back to the step before to halfway to the next.
+pub fn mark_step(pen: Pen, points: [Point], row: Int, color: Str, thickness: F64 = 4.5) {
+  pen.line_cap = :butt
+  stretch = [point_along(points, F64(row) - 0.53), points[row], point_along(points, F64(row) + 0.53)]
+  line(pen, stretch, color, thickness)
+  pen.line_cap = :round
 }
 
 pub fn draw_signpost(pen: Pen, trailhead: Point) {

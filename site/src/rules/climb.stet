@@ -5,6 +5,11 @@ import ./ground { Ground }
 import ./stones { Rockfall }
 import ./trail { Heading, Trail }
 
+pub const steps_per_second = 5.0
+
+// On average, this many ordinary steps dislodge as many stones as one hairpin.
+const digs_per_hairpin = 28
+
 pub type Climb {
   pub readonly ground: Ground,
   pub readonly trail: Trail,
@@ -78,6 +83,3 @@ pub fn Climb.advance(edit self) {
   @trail.extend(heading)
   @ground.dig(@trail.end())
 }
-
-// On average, this many ordinary steps dislodge as many stones as one hairpin.
-const digs_per_hairpin = 28

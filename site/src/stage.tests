@@ -1,0 +1,34 @@
+import test_tabs { wait }
+import ./playing { canvas, color_at, dig_to, figure, open_game, play, tread }
+import ./rules/climb { Climb }
+import ./rules/peaks { Peak }
+import ./rules/slopes { climbed }
+
+with test_tabs
+
+test "the stones that are counted and drawn are those that the turns dug out" {
+  presses = [2, 4, 6, 8, 10, 12, 14, 30, 60, 90, 120]
+  tab = open_game()
+  play(tab, presses)
+  dig_to(tab, 156)
+  wait(1s)
+
+  climb = climbed(Climb(Peak.larch.ground(), Peak.larch.seed), presses)
+  stones = climb.rockfall.stones
+  fallen = stones.count(stone => stone.has_fallen)
+  expect 0 < fallen < stones.size - fallen
+  expect figure(tab, "Hairpins") == "{climb.trail.hairpins()}"
+  expect figure(tab, "Dislodged") == "{stones.size}"
+  expect figure(tab, "Resting") == "{stones.size - fallen}"
+  expect figure(tab, "Fallen off") == "{fallen}"
+
+  for step in climb.trail.steps[2..50] {
+    near = stones.count(
+      stone => (stone.end().row - step.row).abs() <= 2
+        and (stone.end().column - step.column).abs() <= 1
+    )
+    color = color_at(tab, canvas, step.column, step.row)
+    if near == 0 { expect color == tread }
+    if climb.rockfall.pile_at(step) >= 2 { expect color != tread }
+  }
+}
