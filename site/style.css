@@ -158,6 +158,43 @@ progress::-webkit-progress-bar { background: var(--seam) }
 .guide .forest { background: conic-gradient(from 155deg at 50% 0, #1d3f2e 25deg, #4b8f5a 0 50deg, #0000 0) 0 0 / 10px 15px #2c5238 }
 .guide .crag { background: conic-gradient(from 135deg at 50% 15%, #46425a 40deg, #948d9c 0 90deg, #0000 0) 0 0 / 15px 15px #5d5868 }
 
+.guide .hiker { width: 12px; height: 20px; margin: 0 4px; border-radius: 6px }
+.hiker.runner { background: #ff4f8b }
+.hiker.day_hiker { background: #ffd93b }
+.hiker.backpacker { background: #4fd0e8 }
+.hiker.stroller { background: #c9a4ff }
+
+.months { display: flex; gap: 6px; margin: 0; padding: 0; list-style: none }
+.months li {
+  flex: 1;
+  margin: 0;
+  padding: 7px 0;
+  border: 1px solid transparent;
+  border-radius: var(--radius);
+  background: var(--well);
+  font-size: 0.8rem;
+  text-align: center;
+  color: var(--faint);
+}
+
+.months li[aria-current] { border-color: var(--gold) }
+.months b { display: block; font-size: 1.25rem; color: var(--cream) }
+
+/* These match the colors in src/picture/map.stet. */
+.fate-in_use { background: #fff0c8 }
+.fate-bypassed { background: #6f7f5c }
+.fate-buried { background: #d63a2a }
+.fate-washed_out { background: #35a7e8 }
+
+.bar { display: flex; height: 12px; overflow: hidden; border-radius: 6px }
+.bar i { transition: flex-grow 0.5s }
+
+.fates { display: grid; grid-template-columns: 1fr 1fr; gap: 2px 24px; margin: 0 }
+.fates div { display: flex; justify-content: space-between }
+.fates dt { display: flex; align-items: center; gap: 8px; color: var(--faint) }
+.fates dt i { width: 18px; height: 7px; border-radius: 4px }
+.fates dd { margin: 0; font-weight: 700; font-variant-numeric: tabular-nums }
+
 @media (max-width: 760px) and (orientation: portrait) {
   .game {
     --stage-width: 100%;

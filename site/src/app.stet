@@ -1,7 +1,7 @@
 // The Switchback Builder: lay a trail up a mountain, and see whether hikers and rain respect it.
 import widgets/shortcuts { Command }
 import ./game
-import ./panel { Trailhead, Worksite }
+import ./panel { Summer, Trailhead, Worksite }
 import ./stage { Stage }
 
 type Action = start | turn | pause | resume | start_over
@@ -20,7 +20,7 @@ live commands = all_commands.filter(command => applies(command.id))
 fn applies(action: Action) -> Bool {
   match action {
     :start => game.phase == :ready
-    :turn => game.phase is :climbing | :summit and not game.is_paused
+    :turn => game.is_under_way and not game.is_paused
     :pause => game.is_under_way and not game.is_paused
     :resume => game.is_paused
     :start_over => game.phase != :ready
@@ -53,6 +53,9 @@ view Page() {
       match game.phase {
         :ready => <Trailhead/>
         :climbing | :summit => <Worksite/>
+        :season | :report => if game.outcome is some(outcome) and game.day is some(day) {
+          <Summer outcome={outcome} day={day}/>
+        }
       }
     </section>
   </main>

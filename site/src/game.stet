@@ -1,8 +1,18 @@
 // The state of the game, and the clock that moves it along.
+import ./rules/calendar { Day, day_at }
 import ./rules/climb { Climb, steps_per_second }
+import ./rules/grid { top_row }
 import ./rules/peaks { Peak }
+import ./rules/season { Season }
+import ./rules/survey { Survey, surveys_of }
 
-pub type Phase = ready | climbing | summit
+// The crew rests at the top for as long as this many steps take, while the last stones land.
+const summit_rest = 14.0
+
+pub type Phase = ready | climbing | summit | season | report
+
+// The whole season is worked out at the summit, and then played back.
+pub data Outcome { season: Season, surveys: List<Survey> }
 
 pub var peak = Peak.larch
 pub var phase = Phase.ready
@@ -12,7 +22,11 @@ pub var climb = new_climb(:larch)
 // How many steps the crew has had time for. The rules are always up to a step ahead of this.
 pub var progress = 0.0
 
-pub live is_under_way = @phase != :ready
+pub var outcome: Outcome? = none
+var season_seconds = 0.0
+
+pub live day: Day? = if @phase == :season { day_at(@season_seconds) } else { none }
+pub live is_under_way = @phase is :climbing | :summit | :season
 
 fn new_climb(chosen: Peak) -> Climb { Climb(chosen.ground(), chosen.seed) }
 
@@ -23,6 +37,8 @@ pub fn choose(chosen: Peak) {
   @is_paused = false
   @climb = new_climb(chosen)
   @progress = 0.0
+  @outcome = none
+  @season_seconds = 0.0
 }
 
 pub fn start() {
@@ -45,21 +61,37 @@ task keep_time {
     now = await Window.next_frame()
 
     // A stall mustn't carry the crew far before the player can see it.
-    dig(min(now - last_frame, 250.0) / 1000.0)
+    seconds = min(now - last_frame, 250.0) / 1000.0
+    if @phase == :season { watch(seconds) } else { dig(seconds) }
     last_frame = now
   }
 }
 
 fn dig(seconds: F64) {
   @progress += seconds * steps_per_second
-  while @progress > F64(@climb.trail.end().row) {
-    if @climb.trail.is_finished() {
-      @phase = :summit
-      return
-    }
-
+  while @progress > F64(@climb.trail.end().row) and not @climb.trail.is_finished() {
     @climb.advance()
   }
+
+  if @progress >= F64(top_row) { @phase = :summit }
+  if @progress >= F64(top_row) + summit_rest { open_trail() }
+}
+
+fn open_trail() {
+  season = Season(@climb, @peak.seed)
+  @outcome = Outcome { season, surveys: surveys_of(@climb, season) }
+  @phase = :season
+}
+
+fn watch(seconds: F64) {
+  @season_seconds += seconds
+  if day_at(@season_seconds) is none { end_season() }
+}
+
+pub fn end_season() {
+  if @phase != :season { return }
+  @phase = :report
+  @is_paused = false
 }
 
 // The crew waits for a player who has gone to another window.

@@ -1,15 +1,20 @@
 // What's beside the mountain, or below it on a phone.
 import icons { Icon }
-import ./game
+import ./figures { Fates, StoneCount }
+import ./game { Outcome }
+import ./rules/calendar { Day }
 import ./rules/grid { top_row }
+import ./rules/hikers { Kind }
 import ./rules/peaks { Peak }
-import ./rules/stones { Rockfall }
+import ./rules/season { month_names }
 
 pub view Trailhead() {
   <p class="lead">
     "Your crew digs steadily uphill, and each tap is a hairpin. Then a summer of hikers and rain decides how much of your trail survives."
   </p>
-  <button class="primary big" on.click={game.start()}><Icon name={icons.pickaxe}/>"Start digging"</button>
+  <button class="primary big" on.click={game.start()}>
+    <Icon name={icons.pickaxe}/>"Start digging"
+  </button>
   <fieldset class="peaks">
     <legend>"Mountain"</legend>
     for peak in Peak.all {
@@ -25,9 +30,15 @@ pub view Trailhead() {
 pub view Worksite() {
   live climbed = game.progress.floor().to_int_clamped(0, top_row)
 
-  <h2>if game.phase == :summit { "Summit!" } else { {game.peak.title} }</h2>
+  <h2>
+    if game.phase == :summit { "Summit!" } else { {game.peak.title} }
+  </h2>
   <progress aria-label="Height climbed" max={top_row} value={@climbed}></progress>
-  <button class="primary big" disabled={game.phase == :summit or game.is_paused} on.click={game.turn()}>
+  <button
+    class="primary big"
+    disabled={game.phase == :summit or game.is_paused}
+    on.click={game.turn()}
+  >
     <Icon name={icons.arrow_left_right}/>"Turn"
   </button>
   <dl class="figures">
@@ -36,30 +47,78 @@ pub view Worksite() {
   </dl>
   <StoneCount rockfall={game.climb.rockfall}/>
   <div class="row">
-    <button disabled={game.is_paused} on.click={game.pause()}><Icon name={icons.pause}/>"Pause"</button>
+    <PauseButton/>
     <button on.click={game.choose(game.peak)}><Icon name={icons.rotate_ccw}/>"Start over"</button>
   </div>
   <FieldGuide/>
 }
 
-pub view StoneCount(rockfall: Rockfall) {
-  <div class="group">
-    <h3>"Stones"</h3>
-    <dl class="figures">
-      <div><dt>"Dislodged"</dt><dd>{rockfall.dislodged()}</dd></div>
-      <div><dt>"Resting"</dt><dd>{rockfall.resting()}</dd></div>
-      <div><dt>"Fallen off"</dt><dd>{rockfall.fallen}</dd></div>
-    </dl>
+pub view Summer(outcome: Outcome, day: Day) {
+  live survey = outcome.surveys[day.storms_past()]
+
+  <h2>"A season on {game.peak.title}"</h2>
+  <ol class="months">
+    for month, name in month_names key month {
+      <li aria-current={if month == day.month { "step" } else { none }}>
+        {name}
+        <b>
+          if month < day.storms_past() {
+            "{outcome.surveys[month + 1].score.percent()}%"
+          } else {
+            "–"
+          }
+        </b>
+      </li>
+    }
+  </ol>
+  <Fates score={@survey.score}/>
+  <StoneCount rockfall={@survey.rockfall}/>
+  <div class="row">
+    <PauseButton/>
+    <button on.click={game.end_season()}><Icon name={icons.fast_forward}/>"Skip to the end"</button>
   </div>
+  <Crowd/>
+}
+
+view PauseButton() {
+  <button disabled={game.is_paused} on.click={game.pause()}>
+    <Icon name={icons.pause}/>"Pause"
+  </button>
+}
+
+view Crowd() {
+  <div class="group">
+    <h3>"On the trail"</h3>
+    <ul class="guide">
+      for kind in Kind.all {
+        <li><i class="hiker {kind.name}"></i><p><b>{kind.label}</b>" {habit_of(kind)}"</p></li>
+      }
+    </ul>
+  </div>
+}
+
+table habit_of(kind: Kind) -> Str {
+  :runner     => "barely notice how steep it is."
+  :day_hiker  => "will scramble to save a long walk."
+  :backpacker => "feel every meter that they climb."
+  :stroller   => "would rather go the long way round."
 }
 
 view FieldGuide() {
   <div class="group">
     <h3>"Reading the slope"</h3>
     <ul class="guide">
-      <li><i class="meadow"></i><p><b>"Meadow"</b>" invites shortcuts. Keep your legs short here."</p></li>
-      <li><i class="scree"></i><p><b>"Scree"</b>" sheds stones at every turn. Cross it and keep going."</p></li>
-      <li><i class="forest"></i><p><b>"Forest"</b>" stops hikers and stones. It's the place to turn."</p></li>
+      <li>
+        <i class="meadow"></i><p><b>"Meadow"</b>" invites shortcuts. Keep your legs short here."</p>
+      </li>
+      <li>
+        <i class="scree"></i>
+        <p><b>"Scree"</b>" sheds stones at every turn. Cross it and keep going."</p>
+      </li>
+      <li>
+        <i class="forest"></i>
+        <p><b>"Forest"</b>" stops hikers and stones. It's the place to turn."</p>
+      </li>
       <li><i class="crag"></i><p><b>"Crag"</b>" stops hikers, but stones fly off it."</p></li>
     </ul>
   </div>

@@ -1,5 +1,7 @@
 // Ways to play the page and read it back, which the page tests share.
 import test_tabs { BrowserTab, css, open_blank_tab, wait }
+import ./rules/grid { Spot }
+import ./rules/season { Month, Season }
 
 pub const canvas = "#mountain"
 
@@ -47,4 +49,29 @@ pub fn play(tab: BrowserTab, presses: [Int]) {
     tab.press("space")
     row = next
   }
+}
+
+// Plays a whole climb, and stops in the first second of June.
+pub fn play_to_season(tab: BrowserTab, presses: [Int]) {
+  play(tab, presses)
+  wait(200ms * (170 - (presses.last() else 1)))
+}
+
+pub fn fates(tab: BrowserTab) -> List<Text> {
+  ["In use", "Bypassed", "Buried", "Washed out"].map(label => figure(tab, label))
+}
+
+// The same four counts, worked out afresh from where a month's hikers and stones went.
+pub fn expected_fates(season: Season, month: Int) -> List<Int> {
+  var counts = List.filled(4, 0)
+  for step in season.trail.steps { counts[expected_fate(season.months[month], step)] += 1 }
+  counts
+}
+
+pub fn expected_fate(month: Month, step: Spot) -> Int {
+  stones = month.rockfall.stones.count(stone => stone.end() == step and not stone.has_fallen)
+  skippers = month.walks.count(walk => walk.taken.any(cut => cut.from < step.row < cut.to))
+  if stones >= 2 { return 2 }
+  if month.ground.at(step).is_washed_out { return 3 }
+  if skippers >= 13 { 1 } else { 0 }
 }

@@ -3,14 +3,17 @@ import browser
 import icons { Icon }
 import ./game
 import ./picture/climbing { draw_climb }
+import ./picture/map { draw_survey }
 import ./picture/mountain
 import ./picture/pen { Pen, pen_for }
+import ./picture/summer { draw_day }
+import ./rules/season { month_names }
 
 pub view Stage() {
   var pen: Pen? = none
 
   task draw {
-    restart on @pen, game.peak, game.progress, game.climb.turns_owed
+    restart on @pen, game.peak, game.progress, game.climb.turns_owed, game.day
 
     if @pen is some(pen) { draw_frame(pen) }
   }
@@ -20,11 +23,17 @@ pub view Stage() {
     <canvas
       id="mountain"
       role="img"
-      aria-label="{game.peak.title}, with the crew heading {game.climb.next_heading().name}"
+      aria-label={description()}
       on.mount={@pen = pen_for(element)}
       on.pointerdown={if event.button == 0 { game.turn() }}
     ></canvas>
     if game.phase == :ready { <p class="caption">"Tap the mountain to start"</p> }
+    if game.phase == :summit { <p class="caption">"The trail is open!"</p> }
+    if game.day is some(day) {
+      <p class="caption">
+        {month_names[day.month]} if day.storm > 0.0 { " storm" }
+      </p>
+    }
     if game.is_paused {
       <button class="plain curtain" on.click={game.resume()}>
         <span><Icon name={icons.play}/>"Carry on"</span>
@@ -35,5 +44,23 @@ pub view Stage() {
 
 fn draw_frame(pen: Pen) {
   mountain.draw(pen, game.peak)
-  draw_climb(pen, game.climb, game.progress)
+  outcome = game.outcome else {
+    draw_climb(pen, game.climb, game.progress)
+    return
+  }
+
+  if game.day is some(day) {
+    walks = outcome.season.months[day.month].walks
+    draw_day(pen, day, walks, outcome.surveys[day.month], outcome.surveys[day.month + 1])
+  } else {
+    draw_survey(pen, outcome.surveys[outcome.surveys.size - 1])
+  }
+}
+
+fn description() -> Text {
+  if game.phase is :ready | :climbing {
+    return "{game.peak.title}, with the crew heading {game.climb.next_heading().name}"
+  }
+
+  "{game.peak.title}, with the finished trail"
 }

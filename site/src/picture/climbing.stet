@@ -38,7 +38,9 @@ fn draw_rockfall(pen: Pen, climb: Climb, points: [Point], progress: F64) {
     }
   }
 
-  for number, stone in stones { draw_stone(pen, stone, number, seconds_loose(stone, progress)) }
+  for number, stone in stones {
+    draw_stone(pen, stone, number, seconds_loose(stone, progress))
+  }
 }
 
 // A stone came loose as the crew left the row where its path begins.
@@ -51,8 +53,16 @@ fn draw_stakes(pen: Pen, climb: Climb) {
   shift = F64(climb.next_heading().shift)
   for ahead in 1..=5 {
     row = climb.trail.end().row + ahead
-    if row > top_row or not peaks.is_on_mountain(climb.trail.end().column + climb.next_heading().shift * ahead, row) { break }
-    stake = point_of(climb.trail.end()).moved(shift * column_width * F64(ahead), -row_height * F64(ahead))
+    if row > top_row
+        or not peaks.is_on_mountain(
+          climb.trail.end().column + climb.next_heading().shift * ahead,
+          row,
+        ) {
+      break
+    }
+
+    stake =
+      point_of(climb.trail.end()).moved(shift * column_width * F64(ahead), -row_height * F64(ahead))
     disc(pen, stake, 4.2 - 0.35 * F64(ahead), path.edge_color)
     disc(pen, stake, 3.1 - 0.35 * F64(ahead), "#ffffff")
   }

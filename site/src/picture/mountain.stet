@@ -47,7 +47,8 @@ fn draw_scene(pen: Pen, peak: Peak) {
   }
 }
 
-// The outline is a little outside the cells that the crew can reach, and runs off the picture's sides.
+// The outline is a little outside the cells that the crew can reach, and runs off the picture's
+// sides.
 fn silhouette(edit rng: Rng) -> List<Point> {
   var left = List<Point>(), right = List<Point>()
   for row in -4..rows by 6 {
@@ -59,7 +60,11 @@ fn silhouette(edit rng: Rng) -> List<Point> {
   }
 
   top = point_of(Spot { column: peaks.middle_column, row: top_row })
-  left + [top.moved(-28.0, -6.0), top.moved(-2.0, -20.0), top.moved(10.0, -12.0), top.moved(29.0, -5.0)] + right.reversed()
+  left
+    + [
+      top.moved(-28.0, -6.0), top.moved(-2.0, -20.0), top.moved(10.0, -12.0), top.moved(29.0, -5.0),
+    ]
+    + right.reversed()
 }
 
 // Where the mountain is wider than the picture, its last cell is repeated out to the frame.
@@ -74,10 +79,10 @@ fn scattered(center: Point, edit rng: Rng) -> Point {
 }
 
 table floor_color(cover: Cover) -> Str? {
-  :scree => "#c3bbb0"
+  :scree  => "#c3bbb0"
   :forest => "#2c5238"
-  :crag => "#5d5868"
-  else => none
+  :crag   => "#5d5868"
+  else    => none
 }
 
 // Overlapping blots hide the corners of the cells.
@@ -111,7 +116,11 @@ fn contour_point(ground: Ground, column: Int, level: Int) -> Point {
 }
 
 fn draw_snowcap(pen: Pen) {
-  hem = List.filled_by(11, i => Point { x: 270.0 + F64(i) * 10.0, y: if i % 2 == 0 { 114.0 } else { 121.0 } })
+  hem = List.filled_by(11, i => Point {
+    x: 270.0 + F64(i) * 10.0,
+    y: if i % 2 == 0 { 114.0 } else { 121.0 },
+  })
+
   polygon(pen, hem + [Point { x: 370.0, y: 80.0 }, Point { x: 270.0, y: 80.0 }], "#fbfaf5")
 }
 

@@ -20,7 +20,10 @@ pub fn smoothed(path: [Spot]) -> List<Point> {
   List.filled_by(path.size, i => {
     reach = min(2, min(i, path.size - 1 - i))
     near = path[i - reach..=i + reach]
-    Point { x: math.sum_of(near, spot => point_of(spot).x) / F64(near.size), y: point_of(path[i]).y }
+    Point {
+      x: math.sum_of(near, spot => point_of(spot).x) / F64(near.size),
+      y: point_of(path[i]).y,
+    }
   })
 }
 
@@ -32,7 +35,11 @@ pub fn draw_tread(pen: Pen, points: [Point]) {
 // Paints over one step of the trail, from halfway back to the step before to halfway to the next.
 pub fn mark_step(pen: Pen, points: [Point], row: Int, color: Str, thickness: F64 = 4.5) {
   pen.line_cap = :butt
-  stretch = [point_along(points, F64(row) - 0.53), points[row], point_along(points, F64(row) + 0.53)]
+  stretch = [
+    point_along(points, F64(row) - 0.53),
+    points[row],
+    point_along(points, F64(row) + 0.53),
+  ]
   line(pen, stretch, color, thickness)
   pen.line_cap = :round
 }

@@ -8,19 +8,25 @@ import ./pen { Pen, oval, polygon }
 // A stone that falls off the bottom goes this many rows further, into the river.
 const rows_to_river = 8.0
 
+// Every stone has landed after this many seconds.
+pub const long_after = 10.0
+
 fn rows_rolled(seconds: F64) -> F64 { seconds * (9.0 + 13.0 * seconds) }
 
 fn rows_to_roll(stone: Stone) -> F64 {
   F64(stone.path.size - 1) + if stone.has_fallen { rows_to_river } else { 0.0 }
 }
 
-pub fn has_landed(stone: Stone, seconds: F64) -> Bool { rows_rolled(seconds) >= rows_to_roll(stone) }
+pub fn has_landed(stone: Stone, seconds: F64) -> Bool {
+  rows_rolled(seconds) >= rows_to_roll(stone)
+}
 
 // `number` gives each stone a size and a place in its cell that stay the same from frame to frame.
 pub fn draw_stone(pen: Pen, stone: Stone, number: Int, seconds: F64) {
   rolled = min(rows_rolled(seconds), rows_to_roll(stone))
   scatter = min(rolled / 2.0, 1.0)
-  at = place_after(stone, rolled).moved(quirk(number, 0.618) * 10.0 * scatter, quirk(number, 0.755) * 3.0 * scatter)
+  at = place_after(stone, rolled)
+    .moved(quirk(number, 0.618) * 10.0 * scatter, quirk(number, 0.755) * 3.0 * scatter)
   size = 2.9 + quirk(number, 0.414) * 1.4
   tilt = F64(number) + rolled
   if not has_landed(stone, seconds) {
@@ -34,7 +40,9 @@ pub fn draw_stone(pen: Pen, stone: Stone, number: Int, seconds: F64) {
 }
 
 fn chip(center: Point, size: F64, tilt: F64) -> List<Point> {
-  [0.0, 1.1, 2.6, 3.6, 5.1].map(corner => center.moved((corner + tilt).cos() * size, (corner + tilt).sin() * size * 0.85))
+  [0.0, 1.1, 2.6, 3.6, 5.1].map(
+    corner => center.moved((corner + tilt).cos() * size, (corner + tilt).sin() * size * 0.85)
+  )
 }
 
 fn place_after(stone: Stone, rolled: F64) -> Point {

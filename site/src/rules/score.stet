@@ -3,6 +3,8 @@ import ./effort { is_buried }
 import ./grid { Spot }
 import ./hikers { Kind }
 import ./season { Month, Season }
+import ./stones { Rockfall }
+import ./trail { Trail }
 
 pub table Fate | label: Str {
   in_use       | "In use"
@@ -25,8 +27,19 @@ pub type Percent = Int where 0 <= it <= 100
 pub type Score { pub readonly fates: List<Fate> }
   claim @fates.size > 0
 
-pub fn Score.new(season: Season) -> Score {
-  Score { fates: season.trail.steps.map(step => fate_of(step, season.last_month())) }
+pub fn Score.new(trail: Trail, month: Month) -> Score {
+  Score { fates: trail.steps.map(step => fate_of(step, month)) }
+}
+
+// Before any hikers have come, all of the trail counts but what's buried.
+pub fn Score.at_opening(trail: Trail, rockfall: Rockfall) -> Score {
+  Score {
+    fates: trail.steps.map(step => if is_buried(rockfall, step) {
+      Fate.buried
+    } else {
+      Fate.in_use
+    }),
+  }
 }
 
 pub fn Score.steps(self, fate: Fate) -> Int { @fates.count(other => other == fate) }

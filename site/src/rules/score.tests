@@ -1,10 +1,6 @@
-import random
-import ./effort { Effort }
-import ./ground { Ground, Patch }
 import ./hikers { Hiker, Walk }
 import ./peaks { Peak }
 import ./slopes { good_presses, season_on, zigzag }
-import ./stones { Rockfall }
 
 const trailhead = Spot { column: 26, row: 0 }
 
@@ -36,7 +32,10 @@ test "a score is rounded down" {
 expect [0, 49, 50, 64, 65, 79, 80, 100].map(percent => stars_for(percent))
   == [0, 0, 1, 1, 2, 2, 3, 3]
 
-fn score_on(peak: Peak, presses: [Int]) -> Score { Score(season_on(peak, presses)) }
+fn score_on(peak: Peak, presses: [Int]) -> Score {
+  season = season_on(peak, presses)
+  Score(season.trail, season.last_month())
+}
 
 test "every mountain's three stars can be won" {
   peak = each(Peak.all)

@@ -1,0 +1,31 @@
+// The counts that are shown in more than one phase of the game.
+import ./rules/score { Fate, Score }
+import ./rules/stones { Rockfall }
+
+// This is also the key to the trail's colors on the map.
+pub view Fates(score: Score) {
+  <div class="group">
+    <h3>"The trail's {score.fates.size} steps"</h3>
+    <div class="bar" aria-hidden="true">
+      for fate in Fate.all {
+        <i class="fate-{fate.name}" style.flex-grow={score.steps(fate)}></i>
+      }
+    </div>
+    <dl class="fates">
+      for fate in Fate.all {
+        <div><dt><i class="fate-{fate.name}"></i>{fate.label}</dt><dd>{score.steps(fate)}</dd></div>
+      }
+    </dl>
+  </div>
+}
+
+pub view StoneCount(rockfall: Rockfall) {
+  <div class="group">
+    <h3>"Stones"</h3>
+    <dl class="figures">
+      <div><dt>"Dislodged"</dt><dd>{rockfall.dislodged()}</dd></div>
+      <div><dt>"Resting"</dt><dd>{rockfall.resting()}</dd></div>
+      <div><dt>"Fallen off"</dt><dd>{rockfall.fallen}</dd></div>
+    </dl>
+  </div>
+}

@@ -1,0 +1,32 @@
+import test_tabs { css, wait }
+import ./playing { canvas, expected_fates, fates, figure, open_game, play_to_season }
+import ./rules/slopes { season_on }
+
+with test_tabs
+
+const presses: List<Int> = [10, 30, 44, 47, 50, 70, 95, 110, 130]
+
+test "each month's figures come with its storm, and taps don't disturb the season" {
+  set_time_limit(2m)
+  season = season_on(:larch, presses)
+  tab = open_game()
+  play_to_season(tab, presses)
+  tab.click(css(canvas))
+  tab.press("space")
+  expect tab.texts(css(".caption")) == ["June"]
+  expect tab.texts(css(".months b")) == ["–", "–", "–", "–"] and figure(tab, "Bypassed") == "0"
+
+  wait(7400ms)
+  expect tab.texts(css(".caption")) == ["June storm"]
+  wait(8s)
+  percents = [0, 1].map(month => "{expected_fates(season, month)[0] * 100 / 156}%")
+  expect percents[0] != percents[1]
+  expect tab.texts(css(".months b")) == percents + ["–", "–"]
+  expect tab.texts(css(".months [aria-current]")) == ["August –"]
+  expect fates(tab) == expected_fates(season, 1).map(count => "{count}")
+  expect figure(tab, "Dislodged") == "{season.months[1].rockfall.stones.size}"
+
+  tab.click("Pause")
+  wait(1m)
+  expect tab.texts(css(".caption")) == ["August"]
+}

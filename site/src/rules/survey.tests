@@ -1,0 +1,17 @@
+import ./peaks { Peak }
+import ./slopes { climbed }
+
+test "the surveys begin with an untrodden trail, and gather every shortcut that's taken" {
+  climb = climbed(Climb(Peak.cinder.ground(), 1), [])
+  season = Season(climb, 1)
+  surveys = surveys_of(climb, season)
+  expect surveys[0].tracks.is_empty() and surveys[0].rockfall == climb.rockfall
+  expect surveys[0].score.steps(:buried)
+    == climb.trail.steps.count(step => climb.rockfall.pile_at(step) >= 2)
+  expect surveys[0].score.steps(:buried) + surveys[0].score.steps(:in_use) == 156
+
+  for months in 1..=4 {
+    taken = season.months[..months].sum(month => month.walks.sum(walk => walk.taken.size))
+    expect surveys[months].tracks.sum(track => track.hikers) == taken
+  }
+}
