@@ -14,6 +14,9 @@
 }
 
 body {
+  display: grid;
+  align-content: center;
+  min-height: 100dvh;
   background: radial-gradient(ellipse at 50% 30%, #243a31, var(--night) 75%) fixed var(--night);
 }
 
@@ -40,6 +43,7 @@ body {
 }
 
 h1 {
+  margin: 0;
   font-size: 2.1rem;
   line-height: 1.05;
   color: var(--cream);
@@ -107,11 +111,11 @@ canvas {
 }
 
 .panel .row > button { flex: 1 }
-.lead { color: var(--faint) }
+.lead { margin: 0; color: var(--faint) }
 
 button { touch-action: manipulation }
-button:not(.primary, .plain, .ghost) { background: #ffffff1c }
-button:not(.primary, .plain, :disabled):hover { background: #ffffff30 }
+.panel button:not(.primary) { background: #ffffff1c }
+.panel button:not(.primary, :disabled):hover { background: #ffffff30 }
 button.big { min-height: 52px; font-size: 1.1rem; font-weight: 700 }
 button.primary { background: var(--gold); color: #2a1c08 }
 
@@ -152,13 +156,13 @@ progress::-webkit-progress-bar { background: var(--seam) }
 .guide li { display: flex; align-items: center; gap: 10px; margin: 0; line-height: 1.3; color: var(--faint) }
 .guide p { margin: 0 }
 .guide b { color: var(--cream) }
-.guide i { flex: none; width: 30px; height: 30px; border-radius: 7px }
+.guide i:not(.hiker) { flex: none; width: 30px; height: 30px; border-radius: 7px }
 .guide .meadow { background: radial-gradient(#fdf3c8 1px, #0000 1.5px) 2px 3px / 13px 11px #94b359 }
 .guide .scree { background: radial-gradient(#8f877f 1.2px, #0000 1.7px) 0 0 / 7px 5px #c3bbb0 }
 .guide .forest { background: conic-gradient(from 155deg at 50% 0, #1d3f2e 25deg, #4b8f5a 0 50deg, #0000 0) 0 0 / 10px 15px #2c5238 }
 .guide .crag { background: conic-gradient(from 135deg at 50% 15%, #46425a 40deg, #948d9c 0 90deg, #0000 0) 0 0 / 15px 15px #5d5868 }
 
-.guide .hiker { width: 12px; height: 20px; margin: 0 4px; border-radius: 6px }
+i.hiker { width: 12px; height: 12px; border-radius: 6px }
 .hiker.runner { background: #ff4f8b }
 .hiker.day_hiker { background: #ffd93b }
 .hiker.backpacker { background: #4fd0e8 }
@@ -189,11 +193,37 @@ progress::-webkit-progress-bar { background: var(--seam) }
 .bar { display: flex; height: 12px; overflow: hidden; border-radius: 6px }
 .bar i { transition: flex-grow 0.5s }
 
-.fates { display: grid; grid-template-columns: 1fr 1fr; gap: 2px 24px; margin: 0 }
-.fates div { display: flex; justify-content: space-between }
-.fates dt { display: flex; align-items: center; gap: 8px; color: var(--faint) }
+.fates, .cutters { display: grid; grid-template-columns: 1fr 1fr; gap: 2px 24px; margin: 0 }
+:is(.fates, .cutters) div { display: flex; justify-content: space-between }
+:is(.fates, .cutters) dt { display: flex; align-items: center; gap: 8px; color: var(--faint) }
 .fates dt i { width: 18px; height: 7px; border-radius: 4px }
-.fates dd { margin: 0; font-weight: 700; font-variant-numeric: tabular-nums }
+:is(.fates, .cutters) dd { margin: 0; font-weight: 700; font-variant-numeric: tabular-nums }
+
+.maps {
+  grid-area: stage;
+  display: grid;
+  grid-template-columns: 1fr 1fr;
+  gap: 12px;
+  align-self: start;
+  width: min((100dvh - 80px) * 1.6, 100vw - 420px);
+}
+
+.maps figure { min-width: 0; margin: 0 }
+.maps figcaption { margin: 0 0 6px; color: var(--faint) }
+.maps figcaption b { font: 700 1.3rem var(--font-heading); color: var(--cream) }
+.maps .zoomable-frame { border-radius: 14px }
+.maps button { background: #16241fd0; color: var(--cream) }
+
+/* The maps zoom together, so one set of buttons does for both. */
+.maps figure:first-child button { display: none }
+
+.verdict h2 { font-size: 1.05rem; font-weight: 500; outline: none }
+.verdict h2 b { display: block; font: 700 4rem/1 var(--font-heading); color: var(--gold) }
+.rating { display: flex; align-items: center; gap: 10px; margin-top: 8px; color: var(--faint) }
+.rating svg { width: 26px; height: 26px }
+
+.stars { display: inline-flex; gap: 2px; color: #ffffff50 }
+.stars .won { color: var(--gold); fill: var(--gold) }
 
 @media (max-width: 760px) and (orientation: portrait) {
   .game {
@@ -205,4 +235,7 @@ progress::-webkit-progress-bar { background: var(--seam) }
 
   .game > header { align-items: center }
   h1 { font-size: 1.3rem }
+  .maps { width: 100%; gap: 6px }
+  .maps figcaption { font-size: 0.75rem }
+  .maps figcaption b { font-size: 1.05rem }
 }

@@ -2,6 +2,7 @@
 import widgets/shortcuts { Command }
 import ./game
 import ./panel { Summer, Trailhead, Worksite }
+import ./report { Maps, Report }
 import ./stage { Stage }
 
 type Action = start | turn | pause | resume | start_over
@@ -48,15 +49,21 @@ view Page() {
 
   <main class="game dark" on.keydown={hear(event)}>
     <header><h1>"The Switchback Builder"</h1></header>
-    <Stage/>
-    <section class="panel">
-      match game.phase {
-        :ready => <Trailhead/>
-        :climbing | :summit => <Worksite/>
-        :season | :report => if game.outcome is some(outcome) and game.day is some(day) {
-          <Summer outcome={outcome} day={day}/>
-        }
-      }
-    </section>
+    if game.phase == :report and game.outcome is some(outcome) {
+      <Maps outcome={outcome}/>
+    } else {
+      <Stage/>
+    }
+    <section class="panel"><Panel/></section>
   </main>
+}
+
+view Panel() {
+  if game.outcome is some(outcome) {
+    if game.day is some(day) { <Summer outcome={outcome} day={day}/> } else { <Report outcome={outcome}/> }
+  } else if game.phase == :ready {
+    <Trailhead/>
+  } else {
+    <Worksite/>
+  }
 }

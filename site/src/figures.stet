@@ -1,5 +1,6 @@
 // The counts that are shown in more than one phase of the game.
-import ./rules/score { Fate, Score }
+import icons { Icon }
+import ./rules/score { Fate, Score, star_scores }
 import ./rules/stones { Rockfall }
 
 // This is also the key to the trail's colors on the map.
@@ -28,4 +29,10 @@ pub view StoneCount(rockfall: Rockfall) {
       <div><dt>"Fallen off"</dt><dd>{rockfall.fallen}</dd></div>
     </dl>
   </div>
+}
+
+pub view Stars(count: Int) {
+  <span class="stars" role="img" aria-label="{count} of {star_scores.size} stars">
+    for star in 0..star_scores.size { <Icon name={icons.star} class.won={star < count}/> }
+  </span>
 }

@@ -14,6 +14,10 @@ pub type Phase = ready | climbing | summit | season | report
 // The whole season is worked out at the summit, and then played back.
 pub data Outcome { season: Season, surveys: List<Survey> }
 
+pub fn Outcome.first(self) -> read Survey { @surveys[0] }
+
+pub fn Outcome.last(self) -> read Survey { @surveys[@surveys.size - 1] }
+
 pub var peak = Peak.larch
 pub var phase = Phase.ready
 pub var is_paused = false

@@ -3,7 +3,6 @@ import browser
 import icons { Icon }
 import ./game
 import ./picture/climbing { draw_climb }
-import ./picture/map { draw_survey }
 import ./picture/mountain
 import ./picture/pen { Pen, pen_for }
 import ./picture/summer { draw_day }
@@ -44,16 +43,11 @@ pub view Stage() {
 
 fn draw_frame(pen: Pen) {
   mountain.draw(pen, game.peak)
-  outcome = game.outcome else {
-    draw_climb(pen, game.climb, game.progress)
-    return
-  }
-
-  if game.day is some(day) {
+  if game.outcome is some(outcome) and game.day is some(day) {
     walks = outcome.season.months[day.month].walks
     draw_day(pen, day, walks, outcome.surveys[day.month], outcome.surveys[day.month + 1])
   } else {
-    draw_survey(pen, outcome.surveys[outcome.surveys.size - 1])
+    draw_climb(pen, game.climb, game.progress)
   }
 }
 

@@ -13,6 +13,9 @@ pub table Peak | title: Str        | seed: u64 | scree: F64 | forest: F64 | crag
   cinder       | "Cinder Cone"     | 37        | 0.08       | -0.36       | -0.4
 }
 
+// After the last mountain comes the first again.
+pub fn Peak.next(self) -> Peak { Peak.all[(Int(self) + 1) % Peak.all.size] }
+
 pub const middle_column = columns / 2
 
 // How many columns of mountain there are on each side of the middle. It never drops by more than

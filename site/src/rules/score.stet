@@ -57,9 +57,8 @@ pub const star_scores: List<Int> = [50, 65, 80]
 
 pub fn stars_for(percent: Percent) -> Int { star_scores.count(least => percent >= least) }
 
-// How many hikers of this kind left the trail at least once.
-pub fn cutters(season: Season, kind: Kind) -> Int {
-  season.months.sum(
-    month => month.walks.count(walk => walk.hiker.kind == kind and not walk.taken.is_empty())
-  )
+// How many corners a hiker of this kind cut on the way up, on average.
+pub fn corners_cut(season: Season, kind: Kind) -> F64 {
+  walks = season.months.flat_map(month => month.walks.filter(walk => walk.hiker.kind == kind))
+  F64(walks.sum(walk => walk.taken.size)) / F64(walks.size)
 }

@@ -1,0 +1,108 @@
+// The end of a game: the maps from before and after the season, and the score.
+import browser
+import icons { Icon }
+import extra/zoomable { Zoom, Zoomable }
+import ./figures { Fates, Stars, StoneCount }
+import ./game { Outcome }
+import ./picture/map { draw_survey }
+import ./picture/mountain
+import ./picture/pen { pen_for, wash }
+import ./rules/hikers { Kind }
+import ./rules/score { Score, corners_cut, star_scores, stars_for }
+import ./rules/season { Season }
+import ./rules/survey { Survey }
+
+// The two maps zoom and pan together.
+pub view Maps(outcome: Outcome) {
+  var zoom = Zoom()
+
+  <div class="maps">
+    <Map
+      id="before"
+      title="Before"
+      when="the first hiker"
+      survey={outcome.first()}
+      zoom={edit @zoom}
+    />
+    <Map id="after" title="After" when="the last storm" survey={outcome.last()} zoom={edit @zoom}/>
+  </div>
+}
+
+view Map(id: HtmlName, title: Str, when: Str, survey: Survey, edit zoom: Zoom) {
+  <figure>
+    <figcaption><b>{title}</b>" {when}"</figcaption>
+    <Zoomable label="{title} map" zoom={edit @zoom} most={4.0}>
+      <canvas
+        id={id}
+        role="img"
+        aria-label="{title}: {survey.score.percent()}% of the trail is in use"
+        on.mount={draw_map(element, survey)}
+      ></canvas>
+    </Zoomable>
+  </figure>
+}
+
+// A thin haze over the mountain makes the trail stand out.
+fn draw_map(canvas: HTMLCanvasElement, survey: Survey) {
+  pen = pen_for(canvas) else return
+  mountain.draw(pen, game.peak)
+  wash(pen, 60.0, "#f4ead200", 160.0, "#f4ead240")
+  draw_survey(pen, survey)
+}
+
+pub view Report(outcome: Outcome) {
+  live score = outcome.last().score
+
+  <div class="verdict">
+    <h2 tabindex="-1" autofocus>
+      <b>"{@score.percent()}%"</b>" of your trail on {game.peak.title} is still in use"
+    </h2>
+    <p class="rating">
+      <Stars count={stars_for(@score.percent())}/><span>{next_star(@score)}</span>
+    </p>
+  </div>
+  <p class="lead">{advice(@score)}</p>
+  <div class="row">
+    <button class="primary" on.click={game.choose(game.peak)}>
+      <Icon name={icons.rotate_ccw}/>"Try again"
+    </button>
+    <button on.click={game.choose(game.peak.next())}>
+      <Icon name={icons.mountain}/>"Next mountain"
+    </button>
+  </div>
+  <Fates score={@score}/>
+  <StoneCount rockfall={outcome.last().rockfall}/>
+  <Cutters season={outcome.season}/>
+}
+
+view Cutters(season: Season) {
+  <div class="group">
+    <h3>"Corners cut per hiker"</h3>
+    <dl class="cutters">
+      for kind in Kind.all {
+        <div>
+          <dt><i class="hiker {kind.name}"></i>{kind.label}</dt>
+          <dd>{corners_cut(season, kind).to_fixed(1)}</dd>
+        </div>
+      }
+    </dl>
+  </div>
+}
+
+fn next_star(score: Score) -> Text {
+  goal = star_scores.first_where(least => least > score.percent()) else return "A master's trail"
+  "Next star at {goal}%"
+}
+
+// A washout is at the foot of a shortcut, so it's counted against the shortcuts.
+fn advice(score: Score) -> Str {
+  if score.percent() >= 95 {
+    return "Hikers and rain both respect this line. It will outlast the crew."
+  }
+
+  if score.steps(:buried) > score.steps(:bypassed) + score.steps(:washed_out) {
+    return "Your own stones did the most harm. Turn less often, and keep your hairpins out of the scree."
+  }
+
+  "Shortcuts did the most harm. Keep your legs short on open ground, and wrap the long ones round trees or crags."
+}

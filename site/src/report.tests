@@ -1,0 +1,88 @@
+import test_tabs { css, role, wait }
+import ./playing {
+  color_at, expected_fate, expected_fates, fates, figure, open_game, play_to_season, tread,
+}
+import ./rules/slopes { good_presses, season_on, zigzag }
+
+with test_tabs
+
+test "the report's figures and both of its maps show what the season did" {
+  set_time_limit(2m)
+  presses = [10, 30, 44, 47, 50, 70, 95, 110, 130]
+  season = season_on(:larch, presses)
+  counts = expected_fates(season, 3)
+  expect counts.all(count => count > 0)
+
+  tab = open_game()
+  play_to_season(tab, presses)
+  tab.click("Skip to the end")
+  expect tab.texts(css(".verdict b")) == ["{counts[0] * 100 / 156}%"]
+  expect fates(tab) == counts.map(count => "{count}")
+  expect tab.has_text(css(".lead"), "Shortcuts did the most harm.")
+
+  stones = season.last_month().rockfall.stones
+  expect figure(tab, "Dislodged") == "{stones.size}"
+  expect figure(tab, "Fallen off") == "{stones.count(stone => stone.has_fallen)}"
+  strays =
+    season.months.flat_map(month => month.walks).filter(walk => walk.path != season.trail.steps)
+  for (kind, total) in [
+    (Kind.runner, 16),
+    (Kind.day_hiker, 40),
+    (Kind.backpacker, 28),
+    (Kind.stroller, 16),
+  ] {
+    cuts = strays.filter(walk => walk.hiker.kind == kind).sum(walk => walk.taken.size)
+    expect figure(tab, kind.label) == (F64(cuts) / F64(total)).to_fixed(1)
+  }
+
+  // A stone would hide the trail's color, so this looks at steps that have none near them.
+  clear = season.trail.steps[3..145].filter(
+    step => not stones.any(
+      stone => (stone.end().row - step.row).abs() <= 2
+        and (stone.end().column - step.column).abs() <= 1
+    )
+  )
+  for (fate, color) in [(0, tread), (1, (111, 127, 92)), (3, (53, 167, 232))] {
+    steps = clear.filter(step => expected_fate(season.last_month(), step) == fate)
+    for step in [steps[0], steps[steps.size / 2], steps[steps.size - 1]] {
+      expect color_at(tab, "#before", step.column, step.row) == tread
+      expect color_at(tab, "#after", step.column, step.row) == color
+    }
+  }
+
+  // The deepest gully is dark in the second map, and isn't there in the first.
+  ground = season.last_month().ground
+  deepest = strays.flat_map(walk => walk.path).max_by(spot => ground.at(spot).gully)
+    else panic("nobody strayed")
+  expect color_at(tab, "#after", deepest.column, deepest.row).1 < 70
+  expect color_at(tab, "#before", deepest.column, deepest.row).1 > 70
+}
+
+test "a season that's watched to its end gives the report, which a late press doesn't dismiss" {
+  set_time_limit(2m)
+  tab = open_game()
+  play_to_season(tab, good_presses(:larch))
+  tab.set_frame_rate(4)
+  wait(27s)
+  tab.press("space")
+  expect tab.texts(css(".verdict b")) == ["98%"]
+  expect tab.is_visible(role(:img, "3 of 3 stars")) and tab.is_visible("A master's trail")
+
+  tab.click("Next mountain")
+  expect tab.is_visible(role(:img, "Marmot Ridge, with the crew heading right"))
+}
+
+test "a trail that's buried is told so, even when the season is skipped while it's paused" {
+  set_time_limit(2m)
+  tab = open_game()
+  play_to_season(tab, zigzag(2)[..76])
+  tab.click("Pause")
+  tab.click("Skip to the end")
+  expect tab.has_text(css(".lead"), "Your own stones did the most harm.")
+  expect tab.is_visible(role(:img, "1 of 3 stars")) and tab.is_visible("Next star at 65%")
+
+  tab.click("Try again")
+  tab.click("Start digging")
+  wait(900ms)
+  expect figure(tab, "Steps dug") == "5 of 156" and figure(tab, "Hairpins") == "0"
+}
