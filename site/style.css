@@ -142,6 +142,7 @@ progress::-webkit-progress-bar { background: var(--seam) }
   cursor: pointer;
 }
 
+.peaks .name { flex: 1 }
 .peaks label:has(:checked) { border-color: var(--gold) }
 
 .figures { display: flex; gap: 6px; margin: 0 }

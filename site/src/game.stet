@@ -1,7 +1,9 @@
 // The state of the game, and the clock that moves it along.
+import storage
 import ./rules/calendar { Day, day_at }
 import ./rules/climb { Climb, steps_per_second }
 import ./rules/grid { top_row }
+import ./rules/logbook { Entry, Logbook }
 import ./rules/peaks { Peak }
 import ./rules/season { Season }
 import ./rules/survey { Survey, surveys_of }
@@ -28,6 +30,12 @@ pub var progress = 0.0
 
 pub var outcome: Outcome? = none
 var season_seconds = 0.0
+
+live saved = storage.slot("logbook", Logbook())
+pub live logbook = @saved.value
+
+// Whether the report that's showing has beaten an earlier score.
+pub var is_new_best = false
 
 pub live day: Day? = if @phase == :season { day_at(@season_seconds) } else { none }
 pub live is_under_way = @phase is :climbing | :summit | :season
@@ -96,6 +104,18 @@ pub fn end_season() {
   if @phase != :season { return }
   @phase = :report
   @is_paused = false
+  if @outcome is some(outcome) { log(outcome.last()) }
+}
+
+fn log(survey: Survey) {
+  mountain = @peak
+  entry = Entry {
+    percent: survey.score.percent(),
+    columns: survey.trail.steps.map(step => step.column),
+  }
+
+  has_climbed_before = @logbook.best(mountain) is not none
+  @is_new_best = @saved.change(it => it.offer(mountain, entry)) and has_climbed_before
 }
 
 // The crew waits for a player who has gone to another window.

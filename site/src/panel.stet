@@ -1,11 +1,12 @@
 // What's beside the mountain, or below it on a phone.
 import icons { Icon }
-import ./figures { Fates, StoneCount }
+import ./figures { Fates, Stars, StoneCount }
 import ./game { Outcome }
 import ./rules/calendar { Day }
 import ./rules/grid { top_row }
 import ./rules/hikers { Kind }
 import ./rules/peaks { Peak }
+import ./rules/score { stars_for }
 import ./rules/season { month_names }
 
 pub view Trailhead() {
@@ -20,10 +21,14 @@ pub view Trailhead() {
     for peak in Peak.all {
       <label>
         <input type="radio" name="peak" checked={peak == game.peak} on.change={game.choose(peak)}/>
-        <span>{peak.title}</span>
+        <span class="name">{peak.title}</span>
+        best = game.logbook.best(peak)
+        if best is some(entry) { <b>"{entry.percent}%"</b> }
+        <Stars count={stars_for(best?.percent else 0)}/>
       </label>
     }
   </fieldset>
+  if game.logbook.best(game.peak) is not none { <p class="lead">"The dashed line is your best trail here."</p> }
   <FieldGuide/>
 }
 

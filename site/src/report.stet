@@ -59,6 +59,7 @@ pub view Report(outcome: Outcome) {
     </h2>
     <p class="rating">
       <Stars count={stars_for(@score.percent())}/><span>{next_star(@score)}</span>
+      if game.is_new_best { <span class="badge warning">"New best"</span> }
     </p>
   </div>
   <p class="lead">{advice(@score)}</p>

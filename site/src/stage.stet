@@ -4,6 +4,7 @@ import icons { Icon }
 import ./game
 import ./picture/climbing { draw_climb }
 import ./picture/mountain
+import ./picture/path { draw_old_line }
 import ./picture/pen { Pen, pen_for }
 import ./picture/summer { draw_day }
 import ./rules/season { month_names }
@@ -12,7 +13,7 @@ pub view Stage() {
   var pen: Pen? = none
 
   task draw {
-    restart on @pen, game.peak, game.progress, game.climb.turns_owed, game.day
+    restart on @pen, game.peak, game.progress, game.climb.turns_owed, game.day, game.logbook
 
     if @pen is some(pen) { draw_frame(pen) }
   }
@@ -47,6 +48,7 @@ fn draw_frame(pen: Pen) {
     walks = outcome.season.months[day.month].walks
     draw_day(pen, day, walks, outcome.surveys[day.month], outcome.surveys[day.month + 1])
   } else {
+    if game.logbook.best(game.peak) is some(best) { draw_old_line(pen, best.columns) }
     draw_climb(pen, game.climb, game.progress)
   }
 }

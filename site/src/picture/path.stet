@@ -1,7 +1,7 @@
 // The trail, and the way from one point on a path to the next.
 import browser
 import math
-import ../rules/grid { Spot }
+import ../rules/grid { Column, Spot }
 import ./layout { Point, point_of }
 import ./pen { Pen, line, polygon }
 
@@ -42,6 +42,15 @@ pub fn mark_step(pen: Pen, points: [Point], row: Int, color: Str, thickness: F64
   ]
   line(pen, stretch, color, thickness)
   pen.line_cap = :round
+}
+
+// An earlier trail, which is dashed so that it can't be taken for the one that's being dug.
+pub fn draw_old_line(pen: Pen, columns: [Column]) {
+  points = List.filled_by(columns.size, row => point_of(Spot { column: columns[row], row }))
+  pen.set_line_dash([5.0, 7.0])
+  line(pen, points, "#16241f80", 3.6)
+  line(pen, points, "#ffffff", 1.6)
+  pen.set_line_dash(List<F64>())
 }
 
 pub fn draw_signpost(pen: Pen, trailhead: Point) {

@@ -1,0 +1,56 @@
+import test_tabs { BrowserTab, css, wait }
+import ./playing { canvas, color_at, open_game, play_to_season }
+import ./rules/slopes { good_presses }
+
+with test_tabs
+
+fn finish(tab: BrowserTab, presses: [Int]) {
+  play_to_season(tab, presses)
+  tab.click("Skip to the end")
+}
+
+fn listed(tab: BrowserTab) -> List<Text> { tab.texts(css(".peaks label")) }
+
+test "a mountain's best score is kept through a worse try and a reload" {
+  set_time_limit(3m)
+  tab = open_game()
+  finish(tab, [])
+  expect tab.texts(css(".verdict b")) == ["51%"] and not tab.is_visible("New best")
+  tab.click("Try again")
+  finish(tab, good_presses(:larch))
+  expect tab.is_visible("New best")
+  tab.click("Try again")
+  finish(tab, [])
+  expect not tab.is_visible("New best")
+
+  tab.reload()
+  expect listed(tab)[..2] == ["Larch Knob 98%", "Marmot Ridge"]
+  expect tab.count(css(".peaks .won")) == 3
+}
+
+fn saved_best(percent: Int, rows: Int) -> Text {
+  columns = List.filled(rows, "20").join(",")
+  `{"entries":{"larch":{"percent":` + "{percent}" + `,"columns":[` + columns + `]}}}`
+}
+
+fn has_dashes(tab: BrowserTab) -> Bool {
+  any row in 0..6 { color_at(tab, canvas, 20, 30 + row).2 > 200 }
+}
+
+test "a best trail from another tab is listed, and dashed on its own mountain alone" {
+  tab = open_game()
+  expect not has_dashes(tab)
+  tab.store(:local, "logbook", saved_best(66, 156))
+  wait(200ms)
+  expect listed(tab)[0] == "Larch Knob 66%" and tab.count(css(".peaks .won")) == 2
+  expect has_dashes(tab)
+  tab.click(css("label", showing: "Marmot Ridge"))
+  expect not has_dashes(tab)
+}
+
+test "a damaged logbook counts as an empty one" {
+  tab = open_game()
+  tab.store(:local, "logbook", each(saved_best(66, 200), saved_best(101, 156)))
+  tab.reload()
+  expect listed(tab)[0] == "Larch Knob"
+}
