@@ -51,6 +51,15 @@ h1 {
 
 h2 { margin: 0; font-size: 1.4rem }
 
+.tools { display: flex; gap: 2px }
+.tools button { background: none; color: var(--faint) }
+.tools button:hover { background: var(--seam) }
+
+dialog.help { width: min(34rem, 100vw - 24px); background: #1f332b }
+.help h2 { outline: none }
+.help b { color: var(--gold) }
+.help > * + * { margin-top: 12px }
+
 .stage {
   grid-area: stage;
   position: relative;

@@ -1,54 +1,17 @@
 // The Switchback Builder: lay a trail up a mountain, and see whether hikers and rain respect it.
-import widgets/shortcuts { Command }
+import icons { Icon }
+import widgets/tooltips
 import ./game
+import ./help { Help }
+import ./keys
 import ./panel { Summer, Trailhead, Worksite }
 import ./report { Maps, Report }
+import ./sound
 import ./stage { Stage }
 
-type Action = start | turn | pause | resume | start_over
-
-const all_commands: List<Command<Action>> = [
-  Command { id: :start, label: "Start digging", keys: "space" },
-  Command { id: :turn, label: "Turn", keys: "space" },
-  Command { id: :resume, label: "Carry on", keys: "space" },
-  Command { id: :pause, label: "Pause", keys: "p" },
-  Command { id: :resume, label: "Carry on", keys: "p" },
-  Command { id: :start_over, label: "Start over", keys: "r" },
-]
-
-live commands = all_commands.filter(command => applies(command.id))
-
-fn applies(action: Action) -> Bool {
-  match action {
-    :start => game.phase == :ready
-    :turn => game.is_under_way and not game.is_paused
-    :pause => game.is_under_way and not game.is_paused
-    :resume => game.is_paused
-    :start_over => game.phase != :ready
-  }
-}
-
-fn perform(action: Action) {
-  match action {
-    :start => game.start()
-    :turn => game.turn()
-    :pause => game.pause()
-    :resume => game.resume()
-    :start_over => game.choose(game.peak)
-  }
-}
-
 view Page() {
-  var listener = shortcuts.Listener()
-
-  // A key that's held down counts as one press.
-  fn hear(event: KeyEvent) {
-    action = @listener.press(event, @commands) else return
-    if not event.repeat { perform(action) }
-  }
-
-  <main class="game dark" on.keydown={hear(event)}>
-    <header><h1>"The Switchback Builder"</h1></header>
+  <main class="game dark" on.keydown={keys.hear(event)}>
+    <header><h1>"The Switchback Builder"</h1><Tools/></header>
     if game.phase == :report and game.outcome is some(outcome) {
       <Maps outcome={outcome}/>
     } else {
@@ -66,4 +29,24 @@ view Panel() {
   } else {
     <Worksite/>
   }
+}
+
+view Tools() {
+  var shows_help = false
+
+  fn open_help() {
+    game.pause()
+    @shows_help = true
+  }
+
+  <div class="tools" role="group" aria-label="Sound and help" on.keydown={keys.leave_space_to_buttons(event)}>
+    <button class="ghost icon" aria-label="Sound" data-tip="Sound" data-tip-keys="M" aria-pressed={sound.is_on} on.click={sound.toggle()}>
+      <Icon name={if sound.is_on { icons.volume_2 } else { icons.volume_x }}/>
+    </button>
+    <button class="ghost icon" aria-label="How to play" data-tip="How to play" on.click={open_help()}>
+      <Icon name={icons.circle_question_mark}/>
+    </button>
+  </div>
+  <tooltips.Tooltips/>
+  if @shows_help { <Help on.close={@shows_help = false}/> }
 }

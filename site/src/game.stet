@@ -5,8 +5,10 @@ import ./rules/climb { Climb, steps_per_second }
 import ./rules/grid { top_row }
 import ./rules/logbook { Entry, Logbook }
 import ./rules/peaks { Peak }
+import ./rules/score { stars_for }
 import ./rules/season { Season }
 import ./rules/survey { Survey, surveys_of }
+import ./sound
 
 // The crew rests at the top for as long as this many steps take, while the last stones land.
 const summit_rest = 14.0
@@ -54,11 +56,15 @@ pub fn choose(chosen: Peak) {
 }
 
 pub fn start() {
-  if @phase == :ready { @phase = :climbing }
+  if @phase != :ready { return }
+  @phase = :climbing
+  sound.start()
 }
 
 pub fn turn() {
-  if @phase == :climbing and not @is_paused { @climb.call_turn() }
+  if @phase != :climbing or @is_paused { return }
+  @climb.call_turn()
+  sound.turn()
 }
 
 pub fn pause() { @is_paused = @is_under_way }
@@ -82,10 +88,16 @@ task keep_time {
 fn dig(seconds: F64) {
   @progress += seconds * steps_per_second
   while @progress > F64(@climb.trail.end().row) and not @climb.trail.is_finished() {
+    before = @climb.rockfall.dislodged()
     @climb.advance()
+    sound.rattle(@climb.rockfall.dislodged() - before)
   }
 
-  if @progress >= F64(top_row) { @phase = :summit }
+  if @phase == :climbing and @progress >= F64(top_row) {
+    @phase = :summit
+    sound.summit()
+  }
+
   if @progress >= F64(top_row) + summit_rest { open_trail() }
 }
 
@@ -96,15 +108,22 @@ fn open_trail() {
 }
 
 fn watch(seconds: F64) {
+  was_raining = is_raining()
   @season_seconds += seconds
-  if day_at(@season_seconds) is none { end_season() }
+  if is_raining() and not was_raining { sound.storm() }
+  if @day is none { end_season() }
 }
+
+fn is_raining() -> Bool { @day is some(day) and day.storm > 0.0 }
 
 pub fn end_season() {
   if @phase != :season { return }
   @phase = :report
   @is_paused = false
-  if @outcome is some(outcome) { log(outcome.last()) }
+  if @outcome is some(outcome) {
+    log(outcome.last())
+    sound.verdict(stars_for(outcome.last().score.percent()))
+  }
 }
 
 fn log(survey: Survey) {

@@ -2,6 +2,7 @@
 import icons { Icon }
 import ./figures { Fates, Stars, StoneCount }
 import ./game { Outcome }
+import ./keys
 import ./rules/calendar { Day }
 import ./rules/grid { top_row }
 import ./rules/hikers { Kind }
@@ -78,7 +79,7 @@ pub view Summer(outcome: Outcome, day: Day) {
   </ol>
   <Fates score={@survey.score}/>
   <StoneCount rockfall={@survey.rockfall}/>
-  <div class="row">
+  <div class="row" role="group" aria-label="Playback" on.keydown={keys.leave_space_to_buttons(event)}>
     <PauseButton/>
     <button on.click={game.end_season()}><Icon name={icons.fast_forward}/>"Skip to the end"</button>
   </div>

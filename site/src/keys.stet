@@ -1,0 +1,40 @@
+// The keyboard's commands.
+import widgets/shortcuts { Command }
+import ./game
+import ./sound
+
+pub type Action = press | pause | skip | start_over | mute
+
+pub const listed: List<Command<Action>> = [
+  Command { id: :press, label: "Start, turn or carry on", keys: "space" },
+  Command { id: :pause, label: "Pause or carry on", keys: "p" },
+  Command { id: :skip, label: "Skip the season", keys: "s" },
+  Command { id: :start_over, label: "Start over", keys: "r" },
+  Command { id: :mute, label: "Sound on or off", keys: "m" },
+]
+
+// The report has no use for Space, so there it's left to the buttons.
+live commands = listed.filter(command => command.id != :press or game.phase != :report)
+
+var listener = shortcuts.Listener()
+
+// A key that's held down counts as one press.
+pub fn hear(event: KeyEvent) {
+  action = @listener.press(event, @commands) else return
+  if event.repeat { return }
+  match action {
+    :press | :pause if game.is_paused => game.resume()
+    :press if game.phase == :ready => game.start()
+    :press => game.turn()
+    :pause => game.pause()
+    :skip => game.end_season()
+    :start_over => game.choose(game.peak)
+    :mute => sound.toggle()
+  }
+}
+
+// Space presses a button that has the focus, except during the climb, when it always means the
+// crew.
+pub fn leave_space_to_buttons(event: KeyEvent) {
+  if event.key == " " and game.phase is not :climbing | :summit { event.stop_propagation() }
+}

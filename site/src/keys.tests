@@ -1,0 +1,49 @@
+import test_tabs { css, role, wait }
+import ./playing { dig_to, figure, open_game, play_to_season, steps_dug }
+
+with test_tabs
+
+test "the sound stays off after a reload, and Space on its button doesn't start the climb" {
+  tab = open_game()
+  tab.press_in("Sound", "space")
+  expect tab.is_visible("Start digging")
+  tab.reload()
+  expect tab.attribute("Sound", "aria-pressed") == "false"
+  tab.press("m")
+  expect tab.attribute("Sound", "aria-pressed") == "true"
+}
+
+test "during the climb, Space turns the crew even if another button has the focus" {
+  tab = open_game()
+  tab.click("Start digging")
+  tab.click("Sound")
+  tab.press("space")
+  wait(1s)
+  expect figure(tab, "Hairpins") == "1" and tab.attribute("Sound", "aria-pressed") == "false"
+}
+
+test "the crew waits while the help is read, and hears no keys" {
+  tab = open_game()
+  tab.click("Start digging")
+  dig_to(tab, 5)
+  tab.click(role(:button, "How to play"))
+  tab.press("space")
+  tab.press("r")
+  wait(3s)
+  tab.click("Got it")
+  expect steps_dug(tab) == 5 and tab.is_visible("Carry on")
+  tab.press("p")
+  dig_to(tab, 8)
+  expect figure(tab, "Hairpins") == "0"
+}
+
+test "S skips the season and nothing else, and R leaves the report" {
+  set_time_limit(2m)
+  tab = open_game()
+  tab.press("s")
+  play_to_season(tab, [])
+  tab.press("s")
+  expect tab.texts(css(".verdict b")) == ["51%"]
+  tab.press("r")
+  expect tab.is_visible("Start digging")
+}
