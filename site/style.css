@@ -5,6 +5,7 @@
 :root {
   --font-heading: Rockwell, "Roboto Slab", Charter, Georgia, serif;
   --radius: 10px;
+  --font-size: 15px;
   --night: #16241f;
   --cream: #fff0c8;
   --gold: #f4b942;
@@ -57,14 +58,18 @@ h2 { margin: 0; font-size: 1.4rem }
 
 dialog.help { width: min(34rem, 100vw - 24px); background: #1f332b }
 .help h2 { outline: none }
+.help p { color: inherit }
+.help dl * { border-color: var(--seam) }
 .help b { color: var(--gold) }
 .help > * + * { margin-top: 12px }
 
 .stage {
   grid-area: stage;
-  position: relative;
+  position: sticky;
+  top: 20px;
   align-self: start;
   width: var(--stage-width);
+  container-type: inline-size;
   overflow: hidden;
   border-radius: 14px;
   box-shadow: 0 16px 50px #0008;
@@ -94,7 +99,9 @@ canvas {
 
 .caption {
   position: absolute;
-  top: 14px;
+  top: 1.8cqw;
+  padding: 0.3em 1.1em;
+  font-size: clamp(0.75rem, 3cqw, 1.15rem);
   left: 50%;
   translate: -50%;
   pointer-events: none;
@@ -114,6 +121,7 @@ canvas {
 
 .panel {
   grid-area: panel;
+  position: relative;
   display: flex;
   flex-direction: column;
   gap: 14px;
@@ -224,6 +232,8 @@ i.hiker { width: 12px; height: 12px; border-radius: 6px }
 .maps .zoomable-frame { border-radius: 14px }
 .maps button { background: #16241fd0; color: var(--cream) }
 
+.maps :has(> button) { inset: 6px 6px auto auto; flex-direction: column }
+
 /* The maps zoom together, so one set of buttons does for both. */
 .maps figure:first-child button { display: none }
 
@@ -243,8 +253,10 @@ i.hiker { width: 12px; height: 12px; border-radius: 6px }
     padding: 10px 10px 24px;
   }
 
+  body { align-content: start }
   .game > header { align-items: center }
   h1 { font-size: 1.3rem }
+  .stage { position: relative; top: 0 }
   .maps { width: 100%; gap: 6px }
   .maps figcaption { font-size: 0.75rem }
   .maps figcaption b { font-size: 1.05rem }

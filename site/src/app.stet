@@ -10,7 +10,14 @@ import ./sound
 import ./stage { Stage }
 
 view Page() {
-  <main class="game dark" on.keydown={keys.hear(event)}>
+  // On a small screen, the button that moved the game on may have been far below the mountain.
+  task show_mountain {
+    restart on game.phase
+
+    if game.phase is :ready | :climbing | :report { Window.scroll_to("game") }
+  }
+
+  <main id="game" class="game dark" on.keydown={keys.hear(event)}>
     <header><h1>"The Switchback Builder"</h1><Tools/></header>
     if game.phase == :report and game.outcome is some(outcome) {
       <Maps outcome={outcome}/>
@@ -23,7 +30,11 @@ view Page() {
 
 view Panel() {
   if game.outcome is some(outcome) {
-    if game.day is some(day) { <Summer outcome={outcome} day={day}/> } else { <Report outcome={outcome}/> }
+    if game.day is some(day) {
+      <Summer outcome={outcome} day={day}/>
+    } else {
+      <Report outcome={outcome}/>
+    }
   } else if game.phase == :ready {
     <Trailhead/>
   } else {
@@ -39,11 +50,28 @@ view Tools() {
     @shows_help = true
   }
 
-  <div class="tools" role="group" aria-label="Sound and help" on.keydown={keys.leave_space_to_buttons(event)}>
-    <button class="ghost icon" aria-label="Sound" data-tip="Sound" data-tip-keys="M" aria-pressed={sound.is_on} on.click={sound.toggle()}>
+  <div
+    class="tools"
+    role="group"
+    aria-label="Sound and help"
+    on.keydown={keys.leave_space_to_buttons(event)}
+  >
+    <button
+      class="ghost icon"
+      aria-label="Sound"
+      data-tip="Sound"
+      data-tip-keys="M"
+      aria-pressed={sound.is_on}
+      on.click={sound.toggle()}
+    >
       <Icon name={if sound.is_on { icons.volume_2 } else { icons.volume_x }}/>
     </button>
-    <button class="ghost icon" aria-label="How to play" data-tip="How to play" on.click={open_help()}>
+    <button
+      class="ghost icon"
+      aria-label="How to play"
+      data-tip="How to play"
+      on.click={open_help()}
+    >
       <Icon name={icons.circle_question_mark}/>
     </button>
   </div>

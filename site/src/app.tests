@@ -1,5 +1,5 @@
 import test_tabs { css, wait }
-import ./playing { canvas, color_at, dig_to, figure, open_game, steps_dug, tread }
+import ./playing { canvas, color_at, dig_to, figure, open_game, play_to_season, steps_dug, tread }
 
 with test_tabs
 
@@ -76,4 +76,23 @@ test "starting over wipes the trail, and forgets a turn that was called" {
   tab.click("Start digging")
   wait(900ms)
   expect steps_dug(tab) == 5 and figure(tab, "Hairpins") == "0"
+}
+
+test "on a phone nothing spills sideways, and the mountain comes into view for the climb" {
+  set_time_limit(2m)
+  tab = open_game()
+  tab.resize(360, 560)
+  tab.click(css("label", showing: "Cinder Cone"))
+  expect tab.bounding_box(css(canvas)).y < 0.0
+  play_to_season(tab, [])
+  expect tab.bounding_box(css(canvas)).y > 0.0 and not tab.overflows_horizontally(css("html"))
+  tab.click("Skip to the end")
+  expect tab.bounding_box(css("#after")).y > 0.0 and not tab.overflows_horizontally(css("html"))
+}
+
+test "random use breaks nothing" {
+  set_time_limit(2m)
+  tab = open_game()
+  tab.run_random_steps(40)
+  expect tab.is_visible("The Switchback Builder")
 }

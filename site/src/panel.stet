@@ -29,7 +29,9 @@ pub view Trailhead() {
       </label>
     }
   </fieldset>
-  if game.logbook.best(game.peak) is not none { <p class="lead">"The dashed line is your best trail here."</p> }
+  if game.logbook.best(game.peak) is not none {
+    <p class="lead">"The dashed line is your best trail here."</p>
+  }
   <FieldGuide/>
 }
 
@@ -79,7 +81,12 @@ pub view Summer(outcome: Outcome, day: Day) {
   </ol>
   <Fates score={@survey.score}/>
   <StoneCount rockfall={@survey.rockfall}/>
-  <div class="row" role="group" aria-label="Playback" on.keydown={keys.leave_space_to_buttons(event)}>
+  <div
+    class="row"
+    role="group"
+    aria-label="Playback"
+    on.keydown={keys.leave_space_to_buttons(event)}
+  >
     <PauseButton/>
     <button on.click={game.end_season()}><Icon name={icons.fast_forward}/>"Skip to the end"</button>
   </div>
@@ -115,7 +122,8 @@ view FieldGuide() {
     <h3>"Reading the slope"</h3>
     <ul class="guide">
       <li>
-        <i class="meadow"></i><p><b>"Meadow"</b>" invites shortcuts. Keep your legs short here."</p>
+        <i class="meadow"></i>
+        <p><b>"Meadow"</b>" invites shortcuts. Keep the zigzag tight here."</p>
       </li>
       <li>
         <i class="scree"></i>
@@ -123,9 +131,9 @@ view FieldGuide() {
       </li>
       <li>
         <i class="forest"></i>
-        <p><b>"Forest"</b>" stops hikers and stones. It's the place to turn."</p>
+        <p><b>"Forest"</b>" deters hikers and catches stones. It's the place to turn."</p>
       </li>
-      <li><i class="crag"></i><p><b>"Crag"</b>" stops hikers, but stones fly off it."</p></li>
+      <li><i class="crag"></i><p><b>"Crag"</b>" deters hikers too, but stones fly off it."</p></li>
     </ul>
   </div>
 }

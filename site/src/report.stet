@@ -105,5 +105,5 @@ fn advice(score: Score) -> Str {
     return "Your own stones did the most harm. Turn less often, and keep your hairpins out of the scree."
   }
 
-  "Shortcuts did the most harm. Keep your legs short on open ground, and wrap the long ones round trees or crags."
+  "Shortcuts did the most harm. Turn sooner on open ground, and keep trees or crags inside your bends."
 }

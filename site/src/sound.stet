@@ -16,7 +16,9 @@ pub fn start() { tune([392.0, 523.3], 0.09) }
 pub fn turn() { note(1245.0, 0.0, 0.12) }
 
 pub fn rattle(stones: Int) {
-  for stone in 0..min(stones, 8) { hiss(500.0 + F64(Random.below(900)), F64(stone) * 0.07, 0.002, 0.07) }
+  for stone in 0..min(stones, 8) {
+    hiss(500.0 + F64(Random.below(900)), F64(stone) * 0.07, 0.002, 0.07)
+  }
 }
 
 pub fn summit() { tune([523.3, 659.3, 784.0, 1046.5], 0.12) }

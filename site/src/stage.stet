@@ -28,6 +28,9 @@ pub view Stage() {
       on.pointerdown={if event.button == 0 { game.turn() }}
     ></canvas>
     if game.phase == :ready { <p class="caption">"Tap the mountain to start"</p> }
+    if game.phase == :climbing and game.climb.trail.hairpins() == 0 {
+      <p class="caption">"Tap or press Space to turn"</p>
+    }
     if game.phase == :summit { <p class="caption">"The trail is open!"</p> }
     if game.day is some(day) {
       <p class="caption">

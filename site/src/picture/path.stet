@@ -54,7 +54,7 @@ pub fn draw_old_line(pen: Pen, columns: [Column]) {
 }
 
 pub fn draw_signpost(pen: Pen, trailhead: Point) {
-  base = trailhead.moved(-16.0, 9.0)
+  base = trailhead.moved(-50.0, 13.0)
   line(pen, [base, base.moved(0.0, -18.0)], edge_color, 2.2)
   arrow = [(-8.0, -19.0), (6.0, -19.0), (10.0, -15.5), (6.0, -12.0), (-8.0, -12.0)]
   polygon(pen, arrow.map(((dx, dy)) => base.moved(dx, dy)), "#f4c542")

@@ -18,10 +18,14 @@ pub fn Logbook.best(self, peak: Peak) -> Entry? { @entries.get(peak.name) }
 
 // Keeps the entry if it's the first or the best, and says whether it did.
 pub fn Logbook.offer(edit self, peak: Peak, entry: Entry) -> Bool {
-  claim result == if (old self).best(peak) is some(best) { entry.percent > best.percent } else { true }
+  claim result
+    == if (old self).best(peak) is some(best) { entry.percent > best.percent } else { true }
   claim if result { @best(peak) == entry } else { identical(self, old self) }
+
   // No mountain's best score is ever lost or lowered.
-  claim every name, before in old @entries { @entries.get(name) is some(now) and now.percent >= before.percent }
+  claim every name, before in old @entries {
+    @entries.get(name) is some(now) and now.percent >= before.percent
+  }
 
   if @best(peak) is some(best) and best.percent >= entry.percent { return false }
   @entries[peak.name] = entry
