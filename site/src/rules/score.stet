@@ -53,7 +53,7 @@ pub fn Score.percent(self) -> Percent {
 }
 
 // The scores that earn one, two and three stars.
-pub const star_scores: List<Int> = [50, 65, 80]
+pub const star_scores: List<Int> = [55, 65, 80]
 
 pub fn stars_for(percent: Percent) -> Int { star_scores.count(least => percent >= least) }
 

@@ -29,7 +29,7 @@ test "a score is rounded down" {
   expect Score { fates: [:in_use, :in_use, :bypassed] }.percent() == 66
 }
 
-expect [0, 49, 50, 64, 65, 79, 80, 100].map(percent => stars_for(percent))
+expect [0, 54, 55, 64, 65, 79, 80, 100].map(percent => stars_for(percent))
   == [0, 0, 1, 1, 2, 2, 3, 3]
 
 fn score_on(peak: Peak, presses: [Int]) -> Score {
@@ -44,7 +44,7 @@ test "every mountain's three stars can be won" {
 
 test "a crew that's left alone has its trail bypassed" {
   score = score_on(each(Peak.all), [])
-  expect stars_for(score.percent()) <= 1 and score.steps(:bypassed) > 60
+  expect stars_for(score.percent()) == 0 and score.steps(:bypassed) > 60
 }
 
 test "a crew that turns at every step buries its own trail" {
