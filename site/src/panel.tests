@@ -1,5 +1,7 @@
 import test_tabs { css, wait }
-import ./playing { canvas, expected_fates, fates, figure, open_game, play_to_season }
+import ./playing {
+  canvas, color_at, expected_fate, expected_fates, fates, figure, open_game, play_to_season,
+}
 import ./rules/slopes { season_on }
 
 with test_tabs
@@ -25,6 +27,13 @@ test "each month's figures come with its storm, and taps don't disturb the seaso
   expect tab.texts(css(".months [aria-current]")) == ["August –"]
   expect fates(tab) == expected_fates(season, 1).map(count => "{count}")
   expect figure(tab, "Dislodged") == "{season.months[1].rockfall.stones.size}"
+
+  // A step that July's hikers were the first to give up on is now drawn as overgrown.
+  lost = season.trail.steps.first_where(
+    step => expected_fate(season.months[0], step) == 0
+      and expected_fate(season.months[1], step) == 1
+  ) else panic("July lost no step")
+  expect color_at(tab, canvas, lost.column, lost.row) == (111, 127, 92)
 
   tab.click("Pause")
   wait(1m)

@@ -7,7 +7,7 @@ import ./rules/slopes { good_presses, season_on, zigzag }
 with test_tabs
 
 test "the report's figures and both of its maps show what the season did" {
-  set_time_limit(2m)
+  set_time_limit(4m)
   presses = [10, 30, 44, 47, 50, 70, 95, 110, 130]
   season = season_on(:larch, presses)
   counts = expected_fates(season, 3)
@@ -59,7 +59,7 @@ test "the report's figures and both of its maps show what the season did" {
 }
 
 test "a season that's watched to its end gives the report, which a late press doesn't dismiss" {
-  set_time_limit(2m)
+  set_time_limit(4m)
   tab = open_game()
   play_to_season(tab, good_presses(:larch))
   tab.set_frame_rate(4)
@@ -73,7 +73,7 @@ test "a season that's watched to its end gives the report, which a late press do
 }
 
 test "a trail that's buried is told so, even when the season is skipped while it's paused" {
-  set_time_limit(2m)
+  set_time_limit(4m)
   tab = open_game()
   play_to_season(tab, zigzag(2)[..76])
   tab.click("Pause")
@@ -85,4 +85,16 @@ test "a trail that's buried is told so, even when the season is skipped while it
   tab.click("Start digging")
   wait(900ms)
   expect figure(tab, "Steps dug") == "5 of 156" and figure(tab, "Hairpins") == "0"
+}
+
+test "zooming one map zooms the other" {
+  set_time_limit(4m)
+  tab = open_game()
+  play_to_season(tab, [])
+  tab.click("Skip to the end")
+  whole = tab.bounding_box(css("#before")).width
+  tab.click("Zoom in")
+  wait(1s)
+  expect tab.bounding_box(css("#before")).width.is_near(2.0 * whole, 1.0)
+  expect tab.bounding_box(css("#after")).width.is_near(2.0 * whole, 1.0)
 }

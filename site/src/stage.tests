@@ -7,6 +7,7 @@ import ./rules/slopes { climbed }
 with test_tabs
 
 test "the stones that are counted and drawn are those that the turns dug out" {
+  set_time_limit(2m)
   presses = [2, 4, 6, 8, 10, 12, 14, 30, 60, 90, 120]
   tab = open_game()
   play(tab, presses)

@@ -47,3 +47,15 @@ test "a hiker goes from the trailhead to the summit without a jump" (
   expect (path[0], path[path.size - 1]) == (trail.steps[0], trail.end())
   for i in 1..path.size { expect path[i].below().has(path[i - 1]) }
 }
+
+test "of two shortcuts from one step, a hiker takes the one that saves more by their own measure" {
+  trail = climbed(Climb(even_slope(:meadow), 1), [3]).trail
+  by_trail = Effort { distance: 100, steepness: 100 }
+  from_step_2 = find_shortcuts(even_slope(:meadow), Rockfall(), trail).filter(cut => cut.from == 2)
+  short = Shortcut { ..from_step_2[0], by_trail, scramble: Effort { distance: 10, steepness: 90 } }
+  gentle = Shortcut { ..from_step_2[1], by_trail, scramble: Effort { distance: 90, steepness: 10 } }
+  hasty = Hiker { kind: :runner, haste: 2, caution: 1, scruple: 0 }
+  wary = Hiker { kind: :runner, haste: 1, caution: 2, scruple: 0 }
+  expect hasty.walk(trail, [short, gentle]).taken == [short]
+  expect wary.walk(trail, [short, gentle]).taken == [gentle]
+}

@@ -1,4 +1,4 @@
-import ./grid { all_spots }
+import ./grid { Spot, all_spots }
 import ./peaks { Peak }
 import ./slopes { season_on, zigzag }
 
@@ -27,4 +27,51 @@ test "a season loses none of the crew's stones" {
   stones = Season(climb, 1).last_month().rockfall.stones
   expect stones.size > climb.rockfall.dislodged()
   expect stones[..climb.rockfall.dislodged()] == climb.rockfall.stones
+}
+
+// The stretches where a path is off the trail, each with the steps at its two ends.
+fn departures(path: [Spot], trail: Trail) -> List<(Int, Int)> {
+  on_trail = trail.steps.filter(step => path[step.row] == step).map(step => Int(step.row))
+  List
+    .filled_by(on_trail.size - 1, i => (on_trail[i], on_trail[i + 1]))
+    .filter(((from, to)) => to > from + 1)
+}
+
+// This goes by the footsteps alone, and by the ground as the month before left it.
+test "all season, every step off the trail is on a way that's cheaper to that hiker" {
+  peak = each(Peak.all)
+  climb = slopes.climbed(Climb(peak.ground(), peak.seed), zigzag(each(5, 13)))
+  var ground = climb.ground, rockfall = climb.rockfall, checked = 0
+  for month in Season(climb, peak.seed).months {
+    for walk in month.walks {
+      for (from, to) in departures(walk.path, climb.trail) {
+        taken = effort_of(ground, rockfall, walk.path[from..=to])
+        skipped = effort_of(ground, rockfall, climb.trail.steps[from..=to])
+        expect walk.hiker.haste * (skipped.distance - taken.distance)
+          > walk.hiker.caution * (taken.steepness - skipped.steepness)
+        checked += 1
+      }
+    }
+
+    ground = month.ground
+    rockfall = month.rockfall
+  }
+
+  expect checked > 0
+}
+
+test "no stone that the crew or a storm dislodges ever gains height" {
+  peak = each(Peak.all)
+  climb = slopes.climbed(Climb(peak.ground(), peak.seed), zigzag(13))
+  stages = [(climb.ground, climb.rockfall)]
+    + Season(climb, peak.seed).months.map(month => (month.ground, month.rockfall))
+  var earlier = 0
+  for (ground, rockfall) in stages {
+    for stone in rockfall.stones[earlier..] {
+      heights = stone.path.map(spot => ground.at(spot).height())
+      expect heights.reversed() == heights.sorted()
+    }
+
+    earlier = rockfall.dislodged()
+  }
 }
