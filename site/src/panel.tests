@@ -1,6 +1,7 @@
 import test_tabs { css, wait }
 import ./playing {
-  canvas, color_at, expected_fate, expected_fates, fates, figure, open_game, play_to_season,
+  canvas, clear_steps, color_at, expected_fate, expected_fates, fates, figure, open_game,
+  play_to_season, tread,
 }
 import ./rules/slopes { season_on }
 
@@ -17,6 +18,10 @@ test "each month's figures come with its storm, and taps don't disturb the seaso
   tab.press("space")
   expect tab.texts(css(".caption")) == ["June"]
   expect tab.texts(css(".months b")) == ["–", "–", "–", "–"] and figure(tab, "Bypassed") == "0"
+
+  doomed = clear_steps(season).last_where(step => expected_fate(season.months[0], step) == 1)
+    else panic("June lost no step")
+  expect color_at(tab, canvas, doomed.column, doomed.row) == tread
 
   wait(7400ms)
   expect tab.texts(css(".caption")) == ["June storm"]

@@ -1,6 +1,7 @@
 import test_tabs { css, role, wait }
 import ./playing {
-  color_at, expected_fate, expected_fates, fates, figure, open_game, play_to_season, tread,
+  clear_steps, color_at, expected_fate, expected_fates, fates, figure, open_game, play_to_season,
+  tread,
 }
 import ./rules/slopes { good_presses, season_on, zigzag }
 
@@ -35,15 +36,8 @@ test "the report's figures and both of its maps show what the season did" {
     expect figure(tab, kind.label) == (F64(cuts) / F64(total)).to_fixed(1)
   }
 
-  // A stone would hide the trail's color, so this looks at steps that have none near them.
-  clear = season.trail.steps[3..145].filter(
-    step => not stones.any(
-      stone => (stone.end().row - step.row).abs() <= 2
-        and (stone.end().column - step.column).abs() <= 1
-    )
-  )
   for (fate, color) in [(0, tread), (1, (111, 127, 92)), (3, (53, 167, 232))] {
-    steps = clear.filter(step => expected_fate(season.last_month(), step) == fate)
+    steps = clear_steps(season).filter(step => expected_fate(season.last_month(), step) == fate)
     for step in [steps[0], steps[steps.size / 2], steps[steps.size - 1]] {
       expect color_at(tab, "#before", step.column, step.row) == tread
       expect color_at(tab, "#after", step.column, step.row) == color

@@ -1,6 +1,7 @@
-import test_tabs { wait }
+import test_tabs { BrowserTab, wait }
 import ./playing { canvas, color_at, dig_to, figure, open_game, play, tread }
 import ./rules/climb { Climb }
+import ./rules/grid { Spot }
 import ./rules/peaks { Peak }
 import ./rules/slopes { climbed }
 
@@ -31,5 +32,20 @@ test "the stones that are counted and drawn are those that the turns dug out" {
     color = color_at(tab, canvas, step.column, step.row)
     if near == 0 { expect color == tread }
     if climb.rockfall.pile_at(step) >= 2 { expect color != tread }
+  }
+
+  resting = stones.filter(stone => not stone.has_fallen and stone.end().row < 100)
+  for stone in [resting[0], resting[resting.size / 2], resting[resting.size - 1]] {
+    expect shows_stone(tab, stone.end())
+  }
+
+  expect not shows_stone(tab, Spot { column: 2, row: 2 })
+}
+
+// A stone may lie anywhere across its cell.
+fn shows_stone(tab: BrowserTab, spot: Spot) -> Bool {
+  any nudge in -2..=2 {
+    color_at(tab, canvas, spot.column, spot.row, nudge: 2 * nudge) is (221, 162, 124)
+      | (189, 116, 80)
   }
 }

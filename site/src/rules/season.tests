@@ -44,6 +44,7 @@ test "all season, every step off the trail is on a way that's cheaper to that hi
   var ground = climb.ground, rockfall = climb.rockfall, checked = 0
   for month in Season(climb, peak.seed).months {
     for walk in month.walks {
+      expect walk.taken.all(cut => cut.scramble == effort_of(ground, rockfall, cut.path))
       for (from, to) in departures(walk.path, climb.trail) {
         taken = effort_of(ground, rockfall, walk.path[from..=to])
         skipped = effort_of(ground, rockfall, climb.trail.steps[from..=to])
