@@ -30,7 +30,13 @@ pub fn steps_dug(tab: BrowserTab) -> Int {
 }
 
 // The color that a canvas has at a cell of the grid, or `nudge` units to the right of its middle.
-pub fn color_at(tab: BrowserTab, selector: Str, column: Int, row: Int, nudge: Int = 0) -> (Int, Int, Int) {
+pub fn color_at(
+  tab: BrowserTab,
+  selector: Str,
+  column: Int,
+  row: Int,
+  nudge: Int = 0,
+) -> (Int, Int, Int) {
   scale = tab.bounding_box(css(selector)).width / 640.0
   (x, y) = (F64(8 + 12 * column + nudge), F64(736 - 4 * row))
   color = tab.color_at(css(selector), x * scale, y * scale)
@@ -79,5 +85,9 @@ pub fn expected_fate(month: Month, step: Spot) -> Int {
 // A stone or the flag would hide the trail's color, so these are the steps that have neither near.
 pub fn clear_steps(season: Season) -> List<Spot> {
   ends = season.last_month().rockfall.stones.map(stone => stone.end())
-  season.trail.steps[3..145].filter(step => not ends.any(end => (end.row - step.row).abs() <= 2 and (end.column - step.column).abs() <= 1))
+  season.trail.steps[3..145].filter(
+    step => not ends.any(
+      end => (end.row - step.row).abs() <= 2 and (end.column - step.column).abs() <= 1
+    )
+  )
 }

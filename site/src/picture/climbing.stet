@@ -2,7 +2,7 @@
 import browser
 import ../rules/climb { Climb, steps_per_second }
 import ../rules/effort { is_buried }
-import ../rules/grid { top_row }
+import ../rules/grid { Spot, top_row }
 import ../rules/peaks
 import ../rules/stones { Stone }
 import ./layout { Point, column_width, point_of, row_height }
@@ -50,19 +50,11 @@ fn seconds_loose(stone: Stone, progress: F64) -> F64 {
 
 // A line of stakes shows where the crew is heading, and swings round as soon as a turn is called.
 fn draw_stakes(pen: Pen, climb: Climb) {
-  shift = F64(climb.next_heading().shift)
+  (end, shift) = (climb.trail.end(), climb.next_heading().shift)
   for ahead in 1..=5 {
-    row = climb.trail.end().row + ahead
-    if row > top_row
-        or not peaks.is_on_mountain(
-          climb.trail.end().column + climb.next_heading().shift * ahead,
-          row,
-        ) {
-      break
-    }
-
-    stake =
-      point_of(climb.trail.end()).moved(shift * column_width * F64(ahead), -row_height * F64(ahead))
+    (column, row) = (end.column + shift * ahead, end.row + ahead)
+    if row > top_row or not peaks.is_on_mountain(column, row) { break }
+    stake = point_of(Spot { column, row })
     disc(pen, stake, 4.2 - 0.35 * F64(ahead), path.edge_color)
     disc(pen, stake, 3.1 - 0.35 * F64(ahead), "#ffffff")
   }

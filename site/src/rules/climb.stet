@@ -1,7 +1,7 @@
 // The crew's way up the mountain: the turns that it's told to make, and the stones that it digs
 // out.
 import random { Rng }
-import ./ground { Ground }
+import ./ground { Cover, Ground }
 import ./stones { Rockfall }
 import ./trail { Heading, Trail }
 
@@ -69,17 +69,14 @@ pub fn Climb.advance(edit self) {
   if is_hairpin and @turns_owed > 0 { @turns_owed -= 1 }
 
   here = @trail.end()
-  looseness = @ground.at(here).cover.looseness
-  stones = if is_hairpin {
-    looseness
-  } else if @rng.below(digs_per_hairpin) < looseness {
-    1
-  } else {
-    0
-  }
-
+  stones = stones_dug(@ground.at(here).cover, is_hairpin, edit @rng)
   for _ in 0..stones { @rockfall.dislodge(@ground, here, edit @rng) }
 
   @trail.extend(heading)
   @ground.dig(@trail.end())
+}
+
+fn stones_dug(cover: Cover, is_hairpin: Bool, edit rng: Rng) -> Int {
+  if is_hairpin { return cover.looseness }
+  if rng.below(digs_per_hairpin) < cover.looseness { 1 } else { 0 }
 }
