@@ -17,9 +17,14 @@ pub fn run_between(from: Spot, to: Spot) -> Int {
   if from.column == to.column { 200 } else { 632 }
 }
 
+// Whether it touches the other spot from the row below.
+pub spec fn Spot.is_just_below(self, other: Spot) -> Bool {
+  @row == other.row - 1 and (@column - other.column).abs() <= 1
+}
+
 // Returns the two or three spots that touch this one from below, or none at the foot of the slope.
 pub fn Spot.below(self) -> List<Spot> {
-  claim every spot in result { spot.row == @row - 1 and (spot.column - @column).abs() <= 1 }
+  claim every spot: Spot { result.has(spot) == spot.is_just_below(self) }
 
   if @row == 0 { return [] }
   var spots: List<Spot> = [Spot { column: @column, row: @row - 1 }]
@@ -29,10 +34,18 @@ pub fn Spot.below(self) -> List<Spot> {
 }
 
 // Where a spot's cell is in a list that has a cell for every spot, a row at a time from the bottom.
-pub fn Spot.index(self) -> Int { @row * columns + @column }
+pub fn Spot.index(self) -> Int {
+  // No two spots share a cell.
+  claim 0 <= result < cell_count and result / columns == @row and result % columns == @column
+
+  @row * columns + @column
+}
 
 pub const cell_count = columns * rows
 
 pub fn all_spots() -> List<Spot> {
+  claim result.size == cell_count
+  claim every index, spot in result { spot.index() == index }
+
   List.filled_by(cell_count, index => Spot { column: index % columns, row: index / columns })
 }

@@ -37,10 +37,19 @@ pub type Ground { patches: List<Patch> }
   claim @patches.size == cell_count
 
 pub fn Ground.new(patch_at: fn(Spot) -> Patch) -> Ground {
+  claim every spot: Spot { result.at(spot) == patch_at(spot) }
+
   Ground { patches: grid.all_spots().map(spot => patch_at(spot)) }
 }
 
 pub fn Ground.at(self, spot: Spot) -> Patch { @patches[spot.index()] }
+
+// Whether nobody has dug it or walked on it yet, and no rain has cut it.
+pub spec fn Ground.is_untouched(self) -> Bool {
+  every spot: Spot {
+    @at(spot) == Patch { cover: @at(spot).cover, level: @at(spot).level }
+  }
+}
 
 pub fn Ground.dig(edit self, spot: Spot) { @patches[spot.index()].is_trail = true }
 

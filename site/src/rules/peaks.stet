@@ -30,6 +30,11 @@ pub fn is_on_mountain(column: Int, row: Row) -> Bool {
 }
 
 pub fn Peak.ground(self) -> Ground {
+  claim result.is_untouched()
+  claim every spot: Spot {
+    (result.at(spot).cover == :sky) == not is_on_mountain(spot.column, spot.row)
+  }
+
   Ground(spot => Patch { cover: @cover_at(spot), level: @level_at(spot) })
 }
 
