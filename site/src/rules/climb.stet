@@ -1,8 +1,9 @@
 // The crew's way up the mountain: the turns that it's told to make, and the stones that it digs
 // out.
 import random { Rng }
-import ./ground { Cover, Ground }
-import ./stones { Rockfall }
+import ./grid { Spot }
+import ./ground { Cover, Ground, Patch }
+import ./stones { Rockfall, goes_down }
 import ./trail { Heading, Trail }
 
 pub const steps_per_second = 5.0
@@ -19,8 +20,22 @@ pub type Climb {
   rng: Rng,
 }
   claim @turns_owed >= 0
+  // Every stone that the crew has dislodged went downhill, and stayed on the mountain.
+  claim every stone in @rockfall.stones { goes_down(@ground, stone.path) }
+  // The ground is dug along the trail, and is otherwise untouched.
+  claim every spot: Spot {
+    @ground.at(spot) == Patch {
+      cover: @ground.at(spot).cover,
+      level: @ground.at(spot).level,
+      is_trail: @trail.has(spot),
+    }
+  }
 
 pub fn Climb.new(take ground: Ground, seed: u64) -> Climb {
+  proved require ground.is_untouched()
+  claim result.ground.is_same_mountain(old ground)
+  claim result.rockfall.stones.is_empty() and result.turns_owed == 0
+
   trail = Trail()
   for step in trail.steps { ground.dig(step) }
   Climb { ground, trail, rockfall: Rockfall(), turns_owed: 0, rng: random.new(seed) }
@@ -62,6 +77,21 @@ pub fn Climb.advance(edit self) {
     } else {
       max(old @turns_owed - 1, 0)
     }
+
+  // What's been dug stays dug, and digging doesn't reshape the mountain.
+  claim @trail.steps[..old @trail.steps.size] == old @trail.steps
+  claim @ground.is_same_mountain(old @ground)
+
+  // No stone is lost or moved. New ones start where the crew stood: all that are loose there at a
+  // hairpin, and otherwise one at most.
+  spec earlier = old @rockfall.stones.size
+  claim @rockfall.adds_to(old @rockfall, @ground)
+  claim every stone in @rockfall.stones[earlier..] { stone.path[0] == old @trail.end() }
+  claim if @trail.heading() == old @trail.heading() {
+    @rockfall.stones.size <= earlier + 1
+  } else {
+    @rockfall.stones.size == earlier + @ground.at(old @trail.end()).cover.looseness
+  }
 
   if @trail.is_finished() { return }
   heading = @next_heading()

@@ -51,6 +51,13 @@ pub spec fn Ground.is_untouched(self) -> Bool {
   }
 }
 
+// Whether it has the same cover and, before any rain, the same shape.
+pub spec fn Ground.is_same_mountain(self, other: Ground) -> Bool {
+  every spot: Spot {
+    @at(spot).cover == other.at(spot).cover and @at(spot).level == other.at(spot).level
+  }
+}
+
 pub fn Ground.dig(edit self, spot: Spot) { @patches[spot.index()].is_trail = true }
 
 pub fn Ground.trample(edit self, spot: Spot) {

@@ -43,3 +43,14 @@ test "on a real mountain, the piles are where the stones stopped" {
 
   expect rockfall.resting() + rockfall.fallen == 40
 }
+
+test "a stone at the mountain's edge doesn't roll into the sky, though that's the steepest way" {
+  ground = Ground(spot => Patch {
+    cover: if spot.column > 26 { :sky } else { :crag },
+    level: spot.row * 100 - if spot.column > 26 { 900 } else { 0 },
+  })
+
+  rockfall = dropped(50, ground, midway)
+  expect rockfall.fallen == 50
+  expect rockfall.stones.all(stone => stone.path.all(spot => spot.column <= 26))
+}

@@ -26,6 +26,10 @@ pub fn Trail.new() -> Trail {
 
 pub fn Trail.end(self) -> Spot { @steps[@steps.size - 1] }
 
+pub spec fn Trail.has(self, spot: Spot) -> Bool {
+  spot.row < @steps.size and @steps[spot.row] == spot
+}
+
 pub fn Trail.is_finished(self) -> Bool { @steps.size == rows }
 
 // Which way the latest step went.
