@@ -18,9 +18,9 @@ pub data Patch {
   level: Int,
   is_trail: Bool = false,
   // How many hikers have crossed it, if it's off the trail.
-  footfalls: Int = 0,
+  footfalls: Size = 0,
   // How many centimeters of it the rain has carried away.
-  gully: Int = 0,
+  gully: Size = 0,
   is_washed_out: Bool = false,
 }
 
