@@ -22,6 +22,11 @@ pub spec fn Spot.is_just_below(self, other: Spot) -> Bool {
   @row == other.row - 1 and (@column - other.column).abs() <= 1
 }
 
+// Whether each spot is in the row above the one before it, and touches it.
+pub spec fn is_unbroken_climb(path: [Spot]) -> Bool {
+  every i in 1..path.size { path[i - 1].is_just_below(path[i]) }
+}
+
 // Returns the two or three spots that touch this one from below, or none at the foot of the slope.
 pub fn Spot.below(self) -> List<Spot> {
   claim every spot: Spot { result.has(spot) == spot.is_just_below(self) }

@@ -1,5 +1,4 @@
 import ./climb { Climb }
-import ./grid { Row }
 import ./slopes { climbed, even_slope }
 
 fn shortcuts_of(climb: Climb) -> List<Shortcut> {
@@ -23,4 +22,18 @@ test "a shortcut is an unbroken path that touches the trail only at its ends" (p
     expect cut.path.filter(spot => steps[spot.row] == spot) == [steps[cut.from], steps[cut.to]]
     for i in 1..cut.path.size { expect cut.path[i].below().has(cut.path[i - 1]) }
   }
+}
+
+test "a hiker can see a corner that ends 40 rows ahead, but not 41" {
+  cuts = shortcuts_of(climbed(Climb(even_slope(:meadow), 1), []))
+  expect cuts.map(cut => cut.to - cut.from).max() == 40
+  expect cuts.any(cut => (cut.from, cut.to) == (5, 45))
+}
+
+test "a slanting shortcut keeps to the nearest cells, and to the right where two are as near" {
+  expect line(Spot { column: 10, row: 0 }, Spot { column: 12, row: 4 })
+      .map(spot => Int(spot.column))
+    == [10, 11, 11, 12, 12]
+  expect line(Spot { column: 10, row: 0 }, Spot { column: 8, row: 4 }).map(spot => Int(spot.column))
+    == [10, 10, 9, 9, 8]
 }
