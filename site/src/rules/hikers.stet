@@ -1,7 +1,7 @@
 // Who comes up the trail, and when they leave it.
 import random { Rng }
 import ./effort { Effort }
-import ./grid { Spot }
+import ./grid { Spot, is_unbroken_climb }
 import ./shortcuts { Shortcut }
 import ./trail { Trail }
 
@@ -18,6 +18,9 @@ pub data Hiker { kind: Kind, haste: Int, caution: Int, scruple: Size }
 
 // No two hikers are quite alike.
 pub fn Hiker.new(kind: Kind, edit rng: Rng) -> Hiker {
+  // Everyone minds both distance and steepness.
+  claim result.kind == kind and result.haste > 0 and result.caution > 0
+
   Hiker {
     kind,
     haste: kind.haste * rng.between(80, 120),
@@ -38,10 +41,29 @@ fn Hiker.saving(self, shortcut: Shortcut) -> Int {
 // `path` is where the hiker was in each row.
 pub data Walk { hiker: Hiker, path: List<Spot>, taken: List<Shortcut> }
 
-// Whether the hiker's every footstep is on the trail, or else on a shortcut that they took.
+// Whether the hiker walked the whole of each shortcut that they took, one after another, and kept
+// to the trail everywhere else.
 pub spec fn Walk.is_accounted_for(self, trail: Trail) -> Bool {
-  @path.size == trail.steps.size and every row, spot in @path {
-    spot == trail.steps[row] or any cut in @taken { cut.path.has(spot) }
+  @path.size == trail.steps.size and follows(@path, @taken, trail)
+}
+
+// The same, for a path that may not have reached the summit yet.
+spec fn follows(path: [Spot], taken: [Shortcut], trail: Trail) -> Bool {
+  0 < path.size <= trail.steps.size
+    and (every cut in taken {
+      cut.fits(trail) and cut.to < path.size and path[cut.from..=cut.to] == cut.path
+    })
+    and (every i in 1..taken.size { taken[i - 1].to <= taken[i].from })
+    and every row, spot in path {
+      spot == trail.steps[row] or any cut in taken { cut.from < row < cut.to }
+    }
+}
+
+// Whether the hiker had good reason if they didn't take this shortcut: it wasn't worth it, they
+// were partway along another as they passed its start, or they took one from there that's as good.
+pub spec fn Hiker.has_weighed(self, cut: Shortcut, taken: [Shortcut]) -> Bool {
+  @saving(cut) <= @scruple or any other in taken {
+    other.from < cut.from < other.to or (other.from == cut.from and @saving(other) >= @saving(cut))
   }
 }
 
@@ -50,19 +72,24 @@ pub fn Hiker.walk(self, trail: Trail, shortcuts: [Shortcut]) -> Walk {
   proved require every cut in shortcuts { cut.fits(trail) }
   claim result.hiker == self and result.is_accounted_for(trail)
   claim every cut in result.taken {
-    shortcuts.has(cut) and @cost(cut.scramble) < @cost(cut.by_trail)
+    shortcuts.has(cut) and @cost(cut.scramble) + @scruple < @cost(cut.by_trail)
   }
 
-  // Nobody who has a shortcut worth taking keeps to the trail all the way.
-  claim every cut in shortcuts { @saving(cut) <= @scruple or not result.taken.is_empty() }
+  claim every cut in shortcuts { @has_weighed(cut, result.taken) }
+
+  // Nobody jumps, or fails to reach the summit.
+  claim is_unbroken_climb(result.path)
+  claim result.path[0] == trail.steps[0] and result.path.last() == trail.end()
+  claim terminates
 
   tempting = shortcuts.filter(cut => @saving(cut) > @scruple)
   var path: List<Spot> = [trail.steps[0]]
   var taken = List<Shortcut>()
   while path.size < trail.steps.size {
-    invariant if taken.is_empty() {
-      every cut in tempting { cut.from >= path.size - 1 }
-    }
+    decreases trail.steps.size - path.size
+    invariant follows(path, taken, trail) and is_unbroken_climb(path)
+    invariant path[0] == trail.steps[0] and path[path.size - 1] == trail.steps[path.size - 1]
+    invariant every cut in tempting { cut.from >= path.size - 1 or @has_weighed(cut, taken) }
 
     row = path.size - 1
     if tempting.filter(cut => cut.from == row).max_by(cut => @saving(cut)) is some(best) {

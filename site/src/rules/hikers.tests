@@ -59,3 +59,13 @@ test "of two shortcuts from one step, a hiker takes the one that saves more by t
   expect hasty.walk(trail, [short, gentle]).taken == [short]
   expect wary.walk(trail, [short, gentle]).taken == [gentle]
 }
+
+test "hikers of one kind differ, by up to a fifth in haste and caution and 30% in scruple" {
+  var rng = random.new(1)
+  crowd = List.filled_by(2000, _ => Hiker(:day_hiker, edit rng))
+  expect extremes(crowd.map(hiker => hiker.haste)) == (800, 1200)
+  expect extremes(crowd.map(hiker => hiker.caution)) == (2400, 3600)
+  expect extremes(crowd.map(hiker => Int(hiker.scruple))) == (2_310_000, 4_290_000)
+}
+
+fn extremes(numbers: [Int]) -> (Int?, Int?) { (numbers.min(), numbers.max()) }
