@@ -1,7 +1,8 @@
 // Ways to play the page and read it back, which the page tests share.
 import test_tabs { BrowserTab, css, open_blank_tab, wait }
 import ./rules/grid { Spot }
-import ./rules/season { Month, Season }
+import ./rules/month { Month }
+import ./rules/season { Season }
 
 pub const canvas = "#mountain"
 

@@ -78,7 +78,7 @@ pub fn Hiker.walk(self, trail: Trail, shortcuts: [Shortcut]) -> Walk {
   claim every cut in shortcuts { @has_weighed(cut, result.taken) }
 
   // Nobody jumps, or fails to reach the summit.
-  claim is_unbroken_climb(result.path)
+  claim is_unbroken_climb(result.path) and every row, spot in result.path { spot.row == row }
   claim result.path[0] == trail.steps[0] and result.path.last() == trail.end()
   claim terminates
 

@@ -2,7 +2,8 @@
 import ./effort { is_buried }
 import ./grid { Spot }
 import ./hikers { Kind }
-import ./season { Month, Season }
+import ./month { Month }
+import ./season { Season }
 import ./stones { Rockfall }
 import ./trail { Trail }
 

@@ -1,5 +1,7 @@
-import ./grid { Spot, all_spots }
+import ./effort { effort_of }
+import ./grid { Row, all_spots }
 import ./peaks { Peak }
+import ./rain
 import ./slopes { season_on, zigzag }
 
 test "the same 25 hikers come in a month, whatever trail was built" {
@@ -75,4 +77,36 @@ test "no stone that the crew or a storm dislodges ever gains height" {
 
     earlier = rockfall.dislodged()
   }
+}
+
+test "whatever the turns, nobody and no stone leaves the mountain, and no walk costs more than the trail" (
+  peak: Peak,
+  presses: List<Row>,
+) {
+  set_time_limit(2m)
+  climb = slopes.climbed(Climb(peak.ground(), peak.seed), presses.map(row => Int(row)))
+  var ground = climb.ground, rockfall = climb.rockfall
+  for month in Season(climb, peak.seed).months {
+    whole_trail = effort_of(ground, rockfall, climb.trail.steps)
+    for walk in month.walks {
+      expect walk.path.all(spot => peaks.is_on_mountain(spot.column, spot.row))
+      expect walk.hiker.cost(effort_of(ground, rockfall, walk.path)) <= walk.hiker.cost(whole_trail)
+    }
+
+    ground = month.ground
+    rockfall = month.rockfall
+  }
+
+  for stone in rockfall.stones {
+    expect stone.path.all(spot => peaks.is_on_mountain(spot.column, spot.row))
+  }
+}
+
+test "each month brings 4 runners, 10 day hikers, 7 backpackers and 4 strollers, all of them new" {
+  months = season_on(:larch, []).months
+  for month in months {
+    expect Kind.all.map(kind => month.walks.count(walk => walk.hiker.kind == kind)) == [4, 10, 7, 4]
+  }
+
+  expect Set.of(months.flat_map(month => month.walks.map(walk => walk.hiker))).size == 100
 }
