@@ -21,6 +21,7 @@ pub fn Logbook.offer(edit self, peak: Peak, entry: Entry) -> Bool {
   claim result
     == if (old self).best(peak) is some(best) { entry.percent > best.percent } else { true }
   claim if result { @best(peak) == entry } else { identical(self, old self) }
+  claim every other: Peak { other == peak or @best(other) == (old self).best(other) }
 
   // No mountain's best score is ever lost or lowered.
   claim every name, before in old @entries {

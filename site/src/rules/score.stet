@@ -16,6 +16,13 @@ pub table Fate | label: Str {
 
 // A step is in use if it's sound, and most of the month's hikers walked on it.
 pub fn fate_of(step: Spot, month: Month) -> Fate {
+  spec has_rubble = month.rockfall.resting_at(step) >= 2
+  spec is_sound = not has_rubble and not month.ground.at(step).is_washed_out
+  spec on_it = month.walks.count(walk => step.row < walk.path.size and walk.path[step.row] == step)
+  claim (result == :in_use) == (is_sound and on_it > month.walks.size - on_it)
+  claim (result == :buried) == has_rubble
+  claim (result is :in_use | :bypassed) == is_sound
+
   if is_buried(month.rockfall, step) { return :buried }
   if month.ground.at(step).is_washed_out { return :washed_out }
   walkers = month.walks.count(walk => walk.path[step.row] == step)
@@ -29,11 +36,19 @@ pub type Score { pub readonly fates: List<Fate> }
   claim @fates.size > 0
 
 pub fn Score.new(trail: Trail, month: Month) -> Score {
+  claim result.fates.size == trail.steps.size
+  claim every row, step in trail.steps { result.fates[row] == fate_of(step, month) }
+
   Score { fates: trail.steps.map(step => fate_of(step, month)) }
 }
 
 // Before any hikers have come, all of the trail counts but what's buried.
 pub fn Score.at_opening(trail: Trail, rockfall: Rockfall) -> Score {
+  claim result.fates.size == trail.steps.size
+  claim every row, step in trail.steps {
+    result.fates[row] == if rockfall.resting_at(step) >= 2 { Fate.buried } else { Fate.in_use }
+  }
+
   Score {
     fates: trail.steps.map(step => if is_buried(rockfall, step) {
       Fate.buried
@@ -47,7 +62,9 @@ pub fn Score.steps(self, fate: Fate) -> Int { @fates.count(other => other == fat
 
 // This is rounded down, so only a trail that's wholly in use scores 100.
 pub fn Score.percent(self) -> Percent {
-  claim result * @fates.size <= 100 * @steps(:in_use) < (result + 1) * @fates.size
+  claim result * @fates.size
+    <= 100 * @fates.count(fate => fate == :in_use)
+    < (result + 1) * @fates.size
   claim (result == 100) == @fates.all(fate => fate == :in_use)
 
   100 * @steps(:in_use) / @fates.size

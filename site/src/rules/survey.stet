@@ -18,9 +18,22 @@ pub data Survey {
   tracks: List<Track>,
 }
 
+spec fn Survey.is_of(self, trail: Trail, ground: Ground, rockfall: Rockfall) -> Bool {
+  @trail == trail and @ground == ground and @rockfall == rockfall
+}
+
 // Returns a survey for the day that the trail opens, and then one for the end of each month.
 pub fn surveys_of(climb: Climb, season: Season) -> List<Survey> {
   claim result.size == season.months.size + 1
+
+  // The first is of what the crew left, and each of the others is of what its own month left.
+  claim result[0].is_of(season.trail, climb.ground, climb.rockfall)
+    and result[0].score == Score.at_opening(season.trail, climb.rockfall)
+    and result[0].tracks.is_empty()
+  claim every i, month in season.months {
+    result[i + 1].is_of(season.trail, month.ground, month.rockfall)
+      and result[i + 1].score == Score(season.trail, month)
+  }
 
   trail = season.trail
   opening = Survey {
