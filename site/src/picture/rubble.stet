@@ -14,7 +14,7 @@ pub const long_after = 10.0
 // Each stone has its own pace, so that those from one hairpin string out as they fall.
 fn rows_rolled(stone: Stone, seconds: F64) -> F64 {
   pace = 1.1 + 0.8 * quirk(stone.path.sum(spot => Int(spot.column)), 0.618)
-  pace * seconds * (9.0 + 13.0 * seconds)
+  min(pace * seconds * (9.0 + 13.0 * seconds), rows_to_roll(stone))
 }
 
 fn rows_to_roll(stone: Stone) -> F64 {
@@ -27,7 +27,7 @@ pub fn has_landed(stone: Stone, seconds: F64) -> Bool {
 
 // `number` gives each stone a size and a place in its cell that stay the same from frame to frame.
 pub fn draw_stone(pen: Pen, stone: Stone, number: Int, seconds: F64) {
-  rolled = min(rows_rolled(stone, seconds), rows_to_roll(stone))
+  rolled = rows_rolled(stone, seconds)
   scatter = min(rolled / 2.0, 1.0)
   at = place_after(stone, rolled)
     .moved(quirk(number, 0.618) * 10.0 * scatter, quirk(number, 0.755) * 3.0 * scatter)
