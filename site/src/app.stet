@@ -9,6 +9,9 @@ import ./report { Maps, Report }
 import ./sound
 import ./stage { Stage }
 
+// Nothing is left to luck but the pitch of the stones' rattle. The rest comes from a mountain's seed.
+claim never uses Random except [sound.rattle]
+
 view Page() {
   // On a small screen, the button that moved the game on may have been far below the mountain.
   task show_mountain {
