@@ -35,3 +35,6 @@ expect hiking_seconds.size == season.month_names.size
 expect day_at(3.5) == Day { month: 0, hiking: 0.5, storm: 0.0 }
 expect day_at(14.5) == Day { month: 1, hiking: 1.0, storm: 0.75 }
 expect day_at(26.0) is none
+
+expect [0.0, 0.49, 0.5].map(storm => Day { month: 1, hiking: 1.0, storm }.storms_past())
+  == [1, 1, 2]

@@ -31,8 +31,8 @@ test "any presses lead to the summit, and the ground is dug along the trail alon
   expect all_spots().filter(spot => climb.ground.at(spot).is_trail) == climb.trail.steps
 }
 
-test "a hairpin in scree digs out 14 stones, and one in a meadow 5" {
-  (cover, stones) = each((Cover.scree, 14), (Cover.meadow, 5))
+test "a hairpin digs out 14 stones in scree, 8 on a crag, 5 in a meadow and 3 in forest" {
+  (cover, stones) = each((Cover.scree, 14), (Cover.crag, 8), (Cover.meadow, 5), (Cover.forest, 3))
   var climb = Climb(even_slope(cover), 1)
   climb.call_turn()
   climb.advance()
@@ -44,4 +44,16 @@ test "a hairpin in scree digs out 14 stones, and one in a meadow 5" {
 test "stones come to rest on the trail below" {
   climb = climb_on(:scree, zigzag(6))
   expect climb.trail.steps.sum(step => climb.rockfall.pile_at(step)) > 50
+}
+
+test "ordinary digging dislodges a stone at about every other step in scree, and fewer in forest" {
+  (cover, fewest, most) = each((Cover.scree, 55, 90), (Cover.forest, 5, 28))
+  climb = climbed(Climb(even_slope(cover), each(1, 2, 3)), [])
+  dug = climb.rockfall.stones.count(stone => not climb.trail.turns_at(stone.path[0].row))
+  expect fewest <= dug <= most
+}
+
+test "a climb's stones depend on its seed, and on nothing else but the ground and the turns" {
+  stones = [u64(1), 1, 2].map(seed => climbed(Climb(even_slope(:scree), seed), [9]).rockfall.stones)
+  expect stones[0] == stones[1] and stones[0] != stones[2]
 }

@@ -35,6 +35,10 @@ pub fn Hiker.cost(self, effort: Effort) -> Int {
 }
 
 fn Hiker.saving(self, shortcut: Shortcut) -> Int {
+  claim result
+    == @haste * (shortcut.by_trail.distance - shortcut.scramble.distance)
+      + @caution * (shortcut.by_trail.steepness - shortcut.scramble.steepness)
+
   @cost(shortcut.by_trail) - @cost(shortcut.scramble)
 }
 

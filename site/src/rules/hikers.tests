@@ -69,3 +69,8 @@ test "hikers of one kind differ, by up to a fifth in haste and caution and 30% i
 }
 
 fn extremes(numbers: [Int]) -> (Int?, Int?) { (numbers.min(), numbers.max()) }
+
+test "runners mind steepness the least for their haste, then day hikers, backpackers and strollers" {
+  wariness = Kind.all.map(kind => kind.caution * 100 / kind.haste)
+  for i in 1..wariness.size { expect wariness[i - 1] < wariness[i] }
+}

@@ -16,3 +16,5 @@ test "a step to the next row is always a step up, so that a crew climbs steadily
 test "a mountain narrows by at most a column in each row" {
   for row in 0..top_row { expect 0 <= half_width(row) - half_width(row + 1) <= 1 }
 }
+
+expect Peak.all.map(peak => peak.next()) == [:marmot, :rattle, :shepherd, :cinder, :larch]

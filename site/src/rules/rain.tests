@@ -39,3 +39,31 @@ test "stones that the rain loosens start in a gully" {
   expect rockfall.dislodged() > 0
   expect rockfall.stones.all(stone => ground.at(stone.path[0]).gully >= real_gully)
 }
+
+test "the more hikers have crossed, the deeper a storm cuts, from 3 of them up to 24" {
+  (hikers, depth) = each((2, 0), (3, 4), (7, 10), (21, 30), (24, 34), (60, 34))
+  expect after_storms(1, hikers).0.at(at_row(51)).gully == depth
+}
+
+test "water follows a slanting track, and where two tracks meet the longer one counts" {
+  var ground = even_slope(:meadow), rockfall = Rockfall(), rng = random.new(1)
+  side = each(-1, 1)
+  worn = List.filled_by(6, i => Spot { column: 20 + side * i, row: 50 + i }) + [at_row(51)]
+  for _ in 0..14 {
+    for spot in worn { ground.trample(spot) }
+  }
+
+  storm(edit ground, edit rockfall, edit rng)
+  expect worn.map(spot => Int(ground.at(spot).gully)) == [10, 9, 8, 7, 6, 5, 5]
+}
+
+test "a gully sheds stones by how loose its ground is" {
+  // Its 20 cells have 2,000 chances, each of 14 in 60 for scree and 3 in 60 for forest.
+  (cover, fewest, most) = each((Cover.scree, 400, 530), (Cover.forest, 70, 130))
+  expect fewest <= after_storms(100, 24, cover: cover).1.dislodged() <= most
+}
+
+test "a gully washes out the trail below it, but not the open slope" {
+  (ground, _) = after_storms(4, 24)
+  expect grid.all_spots().filter(spot => ground.at(spot).is_washed_out) == [at_row(50)]
+}

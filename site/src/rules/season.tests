@@ -110,3 +110,11 @@ test "each month brings 4 runners, 10 day hikers, 7 backpackers and 4 strollers,
 
   expect Set.of(months.flat_map(month => month.walks.map(walk => walk.hiker))).size == 100
 }
+
+test "each mountain has its own crowd, who don't set out in order of their kind" {
+  parties = [Peak.larch, Peak.marmot].map(
+    peak => season_on(peak, []).months[0].walks.map(walk => walk.hiker)
+  )
+  expect parties[0] != parties[1]
+  expect parties[0] != parties[0].sorted_by(hiker => Int(hiker.kind))
+}

@@ -54,3 +54,29 @@ test "a stone at the mountain's edge doesn't roll into the sky, though that's th
   expect rockfall.fallen == 50
   expect rockfall.stones.all(stone => stone.path.all(spot => spot.column <= 26))
 }
+
+test "a stone usually takes the steepest way down, which needn't be the longest drop" {
+  // Straight down it drops 100 cm in 2 m, and to either side 200 cm in over 6 m.
+  ground = Ground(spot => Patch {
+    cover: :forest,
+    level: spot.row * 100 - if spot.column == 26 { 0 } else { 100 },
+  })
+
+  // One stone in five picks any of the three ways, so 867 of 1,000 should go straight.
+  columns = dropped(1000, ground, midway).stones.map(stone => Int(stone.path[1].column))
+  expect 830 < columns.count(column => column == 26) < 900
+  expect columns.has(25) and columns.has(27)
+}
+
+test "a stone that runs out of speed in the bottom row rests there" {
+  start = Spot { column: 26, row: 1 }
+  rockfall = dropped(50, even_slope(:forest), start)
+  expect rockfall.stones.all(stone => stone.end().row == 0)
+  expect rockfall.fallen > 0 and rockfall.resting() > 0
+}
+
+test "a meadow slows stones to a stop, and scree lets most of them run" {
+  high = Spot { column: 26, row: 100 }
+  expect dropped(100, even_slope(:meadow), high).fallen == 0
+  expect dropped(100, even_slope(:scree), high).fallen > 90
+}

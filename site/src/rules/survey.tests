@@ -15,3 +15,14 @@ test "the surveys begin with an untrodden trail, and gather every shortcut that'
     expect surveys[months].tracks.sum(track => track.hikers) == taken
   }
 }
+
+test "each track on the last map is a line that just that many hikers took" {
+  climb = climbed(Climb(Peak.cinder.ground(), 1), [])
+  season = Season(climb, 1)
+  taken = season.months.flat_map(month => month.walks.flat_map(walk => walk.taken))
+  tracks = surveys_of(climb, season)[4].tracks
+  expect tracks.size > 1
+  for track in tracks {
+    expect track.hikers == taken.count(cut => cut.path == track.path)
+  }
+}
