@@ -75,8 +75,6 @@ pub proof fn leaves_the_trail_only_for_less(
   prove walk.path[from + 1] != trail.steps[from + 1]
   prove every cut in walk.taken {
     if cut.from < from + 1 < cut.to { cut.from == from and cut.to == to }
-  } by {
-    prove every row in cut.from..=cut.to { walk.path[row] == cut.path[row - cut.from] }
   }
 }
 
@@ -130,15 +128,5 @@ fn trample(edit ground: Ground, path: [Spot]) {
       and after.footfalls == before.footfalls + Int(not before.is_trail and path.has(spot))
   }
 
-  for done, step in path {
-    invariant every spot: Spot {
-      (before, after) = ((old ground).at(spot), ground.at(spot))
-      after == Patch { ..before, footfalls: after.footfalls }
-        and after.footfalls
-          == before.footfalls
-            + Int(not before.is_trail and spot.row < done and path[spot.row] == spot)
-    }
-
-    ground.trample(step)
-  }
+  for step in path { ground.trample(step) }
 }

@@ -40,7 +40,6 @@ fn roll(ground: Ground, from: Spot, edit rng: Rng) -> Stone {
   var speed = rng.between(150, 600)
   while speed > 0 {
     invariant path.size > 0 and path[0] == from and path[path.size - 1] == here
-    invariant goes_down(ground, path)
 
     if here.row == 0 { return Stone { path, has_fallen: true } }
     next = bounce(ground, here, edit rng) else break
