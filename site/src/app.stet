@@ -9,7 +9,8 @@ import ./report { Maps, Report }
 import ./sound
 import ./stage { Stage }
 
-// Nothing is left to luck but the pitch of the stones' rattle. The rest comes from a mountain's seed.
+// Nothing is left to luck but the pitch of the stones' rattle. The rest comes from a mountain's
+// seed.
 claim never uses Random except [sound.rattle]
 
 view Page() {
