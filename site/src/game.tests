@@ -28,6 +28,14 @@ test "a mountain's best score is kept through a worse try and a reload" {
   expect tab.count(css(".peaks .won")) == 3
 }
 
+test "a finished trail is kept, though the player doesn't stay for the report" {
+  set_time_limit(3m)
+  tab = open_game()
+  play_to_season(tab, good_presses(:larch))
+  if each(true, false) { tab.press("r") } else { tab.reload() }
+  expect listed(tab)[0] == "Larch Knob 98%"
+}
+
 fn saved_best(percent: Int, rows: Int) -> Text {
   columns = List.filled(rows, "20").join(",")
   `{"entries":{"larch":{"percent":` + "{percent}" + `,"columns":[` + columns + `]}}}`
