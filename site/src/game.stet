@@ -42,6 +42,14 @@ pub var is_new_best = false
 pub live day: Day? = if @phase == :season { day_at(@season_seconds) } else { none }
 pub live is_under_way = @phase is :climbing | :summit | :season
 
+// From the moment that the crew is at the top, the logbook has this trail or one as good. So it
+// doesn't matter how or when the player leaves.
+tested claim if @phase is :summit | :season | :report {
+  @outcome is some(outcome)
+    and @logbook.best(@peak) is some(best)
+    and best.percent >= outcome.last().score.percent()
+}
+
 fn new_climb(chosen: Peak) -> Climb { Climb(chosen.ground(), chosen.seed) }
 
 // Goes back to the foot of a mountain.
