@@ -2,7 +2,7 @@
 
 A one-button game about laying a trail up a mountain. Your crew digs steadily uphill, and each tap is a hairpin. Tight turns shake stones down onto the trail below, and wide ones tempt hikers to cut across. At the summit, a hundred hikers and four storms put your zigzag to the test, and you get before-and-after maps and a score.
 
-Tap the mountain or press Space to start, and again to turn. P pauses, S skips the season, R starts over and M turns the sound off. There are five mountains. Your best trail on each is kept in the browser, and is dashed in for your next try.
+Tap the mountain or press Space to start, and again to turn. P pauses, S skips the season, R starts over and M turns the sound off. There are five mountains. Your best trail on each is kept in the browser as soon as the crew reaches the summit, and is dashed in for your next try.
 
 It's written in Stet, whose pages are experimental. It has only been tried in Chromium, and needs Node 22.15 or later to build.
 

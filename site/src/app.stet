@@ -33,16 +33,16 @@ view Page() {
 }
 
 view Panel() {
-  if game.outcome is some(outcome) {
+  if game.phase == :ready {
+    <Trailhead/>
+  } else if game.phase is :climbing | :summit {
+    <Worksite/>
+  } else if game.outcome is some(outcome) {
     if game.day is some(day) {
       <Summer outcome={outcome} day={day}/>
     } else {
       <Report outcome={outcome}/>
     }
-  } else if game.phase == :ready {
-    <Trailhead/>
-  } else {
-    <Worksite/>
   }
 }
 

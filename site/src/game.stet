@@ -36,7 +36,7 @@ var season_seconds = 0.0
 live saved = storage.slot("logbook", Logbook())
 pub live logbook = @saved.value
 
-// Whether the report that's showing has beaten an earlier score.
+// Whether the trail that was finished last has beaten an earlier score.
 pub var is_new_best = false
 
 pub live day: Day? = if @phase == :season { day_at(@season_seconds) } else { none }
@@ -101,18 +101,17 @@ fn dig(seconds: F64) {
     sound.rattle(@climb.rockfall.dislodged() - before)
   }
 
-  if @phase == :climbing and @progress >= F64(top_row) {
-    @phase = :summit
-    sound.summit()
-  }
-
-  if @progress >= F64(top_row) + summit_rest { open_trail() }
+  if @phase == :climbing and @progress >= F64(top_row) { reach_summit() }
+  if @progress >= F64(top_row) + summit_rest { @phase = :season }
 }
 
-fn open_trail() {
+fn reach_summit() {
   season = Season(@climb, @peak.seed)
-  @outcome = Outcome { season, surveys: surveys_of(@climb, season) }
-  @phase = :season
+  finished = Outcome { season, surveys: surveys_of(@climb, season) }
+  log(finished.last())
+  @outcome = finished
+  @phase = :summit
+  sound.summit()
 }
 
 fn watch(seconds: F64) {
@@ -128,10 +127,7 @@ pub fn end_season() {
   if @phase != :season { return }
   @phase = :report
   @is_paused = false
-  if @outcome is some(outcome) {
-    log(outcome.last())
-    sound.verdict(stars_for(outcome.last().score.percent()))
-  }
+  if @outcome is some(outcome) { sound.verdict(stars_for(outcome.last().score.percent())) }
 }
 
 fn log(survey: Survey) {

@@ -51,7 +51,11 @@ fn draw_frame(pen: Pen) {
     walks = outcome.season.months[day.month].walks
     draw_day(pen, day, walks, outcome.surveys[day.month], outcome.surveys[day.month + 1])
   } else {
-    if game.logbook.best(game.peak) is some(best) { draw_old_line(pen, best.columns) }
+    // At the summit, the best trail may already be this one, which would give the score away.
+    if game.phase != :summit and game.logbook.best(game.peak) is some(best) {
+      draw_old_line(pen, best.columns)
+    }
+
     draw_climb(pen, game.climb, game.progress)
   }
 }
