@@ -47,3 +47,13 @@ test "S skips the season and nothing else, and R leaves the report" {
   tab.press("r")
   expect tab.is_visible("Start digging")
 }
+
+test "Space carries on a season that was paused with the button" {
+  set_time_limit(2m)
+  tab = open_game()
+  play_to_season(tab, [])
+  tab.click("Pause")
+  expect tab.is_visible("Carry on")
+  tab.press("space")
+  expect not tab.is_visible("Carry on")
+}
