@@ -1,4 +1,4 @@
-import test_tabs { css, role, wait }
+import test_tabs { BrowserTab, css, role, wait }
 import ./playing { dig_to, figure, open_game, play_to_season, steps_dug }
 
 with test_tabs
@@ -46,6 +46,38 @@ test "S skips the season and nothing else, and R leaves the report" {
   expect tab.texts(css(".verdict b")) == ["51%"]
   tab.press("r")
   expect tab.is_visible("Start digging")
+}
+
+test "however the game was paused, and in any phase, Space, P and the button each carry on" {
+  set_time_limit(3m)
+  tab = open_game()
+  tab.click("Start digging")
+  phases = [(1s, "Tap or press Space to turn"), (31s, "The trail is open!"), (3s, "June")]
+  for (delay, caption) in phases {
+    wait(delay)
+    for pause in ["click", "enter", "p", "hide"] {
+      for resume in ["space", "p", "click"] {
+        pause_by(tab, pause)
+        expect tab.is_visible("Carry on")
+        if resume == "click" { tab.click("Carry on") } else { tab.press(resume) }
+        expect not tab.is_visible("Carry on")
+      }
+    }
+
+    expect tab.is_visible(caption)
+  }
+}
+
+fn pause_by(tab: BrowserTab, way: Str) {
+  match way {
+    "click" => tab.click("Pause")
+    "enter" => tab.press_in("Pause", "enter")
+    "hide" => {
+      tab.hide()
+      tab.show()
+    }
+    else => tab.press(way)
+  }
 }
 
 test "Space carries on a season that was paused with the button" {
