@@ -34,7 +34,8 @@ pub fn hear(event: KeyEvent) {
 }
 
 // Space presses a button that has the focus, except during the climb, when it always means the
-// crew.
+// crew. This goes on a group of buttons, which takes the focus itself if one of them is disabled.
 pub fn leave_space_to_buttons(event: KeyEvent) {
+  if event.target_is_self { return }
   if event.key == " " and game.phase is not :climbing | :summit { event.stop_propagation() }
 }
