@@ -90,6 +90,12 @@ test "on a phone nothing spills sideways, and the mountain comes into view for t
   expect tab.bounding_box(css("#after")).y > 0.0 and not tab.overflows_horizontally(css("html"))
 }
 
+test "the mountain is big enough to play on in a laptop's window that's zoomed to 300%" {
+  tab = open_game()
+  tab.resize(426, 240)
+  expect tab.bounding_box(css(canvas)).width >= 120.0
+}
+
 test "random use breaks nothing" {
   set_time_limit(2m)
   tab = open_game()
