@@ -90,6 +90,35 @@ test "on a phone nothing spills sideways, and the mountain comes into view for t
   expect tab.bounding_box(css("#after")).y > 0.0 and not tab.overflows_horizontally(css("html"))
 }
 
+// Windows of every shape, with sizes on both sides of each width at which the layout changes.
+fn window_sizes() -> List<(Int, Int)> {
+  [320, 426, 568, 639, 640, 760, 761, 1280].flat_map(
+    width => [240, 380, 620, 800].map(height => (width, height))
+  )
+}
+
+test "in any window, the whole mountain is in view for the climb, and the maps can be made out" {
+  set_time_limit(3m)
+  tab = open_game()
+  for (width, height) in window_sizes() {
+    tab.resize(width, height)
+    tab.click("Start digging")
+    box = tab.bounding_box(css(canvas))
+    expect box.width >= 120.0 and not tab.overflows_horizontally(css("html"))
+    expect box.y >= 0.0 and box.y + box.height <= F64(height)
+    tab.press("r")
+  }
+
+  play_to_season(tab, [])
+  tab.press("s")
+  for (width, height) in window_sizes() {
+    tab.resize(width, height)
+    expect tab.bounding_box(css("#before")).width >= 100.0
+    expect tab.bounding_box(css("#after")).width >= 100.0
+    expect not tab.overflows_horizontally(css("html"))
+  }
+}
+
 test "the mountain is big enough to play on in a laptop's window that's zoomed to 300%" {
   tab = open_game()
   tab.resize(426, 240)
