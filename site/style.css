@@ -101,7 +101,7 @@ canvas {
   position: absolute;
   top: 1.8cqw;
   padding: 0.3em 1.1em;
-  font-size: clamp(0.75rem, 3cqw, 1.15rem);
+  font-size: clamp(min(0.75rem, 6cqw), 3cqw, 1.15rem);
   left: 50%;
   translate: -50%;
   pointer-events: none;
@@ -117,7 +117,7 @@ canvas {
   background: #16241f55;
 }
 
-.curtain span { display: flex; align-items: center; gap: 8px; font-size: 1.3rem }
+.curtain span { display: flex; align-items: center; gap: 8px; font-size: min(1.3rem, 10cqw) }
 
 .panel {
   grid-area: panel;
@@ -245,9 +245,10 @@ i.hiker { width: 12px; height: 12px; border-radius: 6px }
 .stars { display: inline-flex; gap: 2px; color: #ffffff50 }
 .stars .won { color: var(--gold); fill: var(--gold) }
 
-@media (max-width: 760px) and (orientation: portrait) {
+/* With no room beside the panel, the mountain goes above it, and still has to fit the window. */
+@media (max-width: 760px) and (orientation: portrait), (width < 640px) {
   .game {
-    --stage-width: 100%;
+    --stage-width: min(100%, (100dvh - 60px) * 0.8);
     grid-template: "header" "stage" "panel" / minmax(0, 520px);
     gap: 10px;
     padding: 10px 10px 24px;
@@ -256,7 +257,7 @@ i.hiker { width: 12px; height: 12px; border-radius: 6px }
   body { align-content: start }
   .game > header { align-items: center }
   h1 { font-size: 1.3rem }
-  .stage { position: relative; top: 0 }
+  .stage { position: relative; top: 0; justify-self: center }
   .maps { width: 100%; gap: 6px }
   .maps figcaption { font-size: 0.75rem }
   .maps figcaption b { font-size: 1.05rem }
