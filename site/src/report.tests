@@ -81,6 +81,19 @@ test "a trail that's buried is told so, even when the season is skipped while it
   expect figure(tab, "Steps dug") == "5 of 156" and figure(tab, "Hairpins") == "0"
 }
 
+// The crew's stones bury 29 steps of this trail. Hikers and rain cost it 34 more, of which six are
+// under stones from the gullies.
+test "stones that a storm brought down aren't blamed on the player's hairpins" {
+  set_time_limit(4m)
+  tab = open_game()
+  tab.click(css("label", showing: "Old Rattlebones"))
+  play_to_season(tab, [4, 14, 25, 32, 41, 49, 58, 63, 74, 80, 91, 101, 111, 118, 124, 136, 144])
+  expect figure(tab, "Buried") == "29"
+  tab.click("Skip to the end")
+  expect figure(tab, "Buried") == "35" and figure(tab, "In use") == "93"
+  expect tab.has_text(css(".lead"), "Shortcuts did the most harm.")
+}
+
 test "zooming one map zooms the other" {
   set_time_limit(4m)
   tab = open_game()
