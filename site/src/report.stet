@@ -8,7 +8,7 @@ import ./picture/map { draw_survey }
 import ./picture/mountain
 import ./picture/pen { pen_for, wash }
 import ./rules/hikers { Kind }
-import ./rules/score { Score, corners_cut, star_scores, stars_for }
+import ./rules/score { Score, corners_cut, star_scores, stars_for, worst_harm }
 import ./rules/season { Season }
 import ./rules/survey { Survey }
 
@@ -62,7 +62,7 @@ pub view Report(outcome: Outcome) {
       if game.is_new_best { <span class="badge warning">"New best"</span> }
     </p>
   </div>
-  <p class="lead">{advice(@score)}</p>
+  <p class="lead">{advice(outcome)}</p>
   <div class="row">
     <button class="primary" on.click={game.choose(game.peak)}>
       <Icon name={icons.rotate_ccw}/>"Try again"
@@ -95,15 +95,13 @@ fn next_star(score: Score) -> Text {
   "Next star at {goal}%"
 }
 
-// A washout is at the foot of a shortcut, so it's counted against the shortcuts.
-fn advice(score: Score) -> Str {
-  if score.percent() >= 95 {
+fn advice(outcome: Outcome) -> Str {
+  if outcome.last().score.percent() >= 95 {
     return "Hikers and rain both respect this line. It will outlast the crew."
   }
 
-  if score.steps(:buried) > score.steps(:bypassed) + score.steps(:washed_out) {
-    return "Your own stones did the most harm. Turn less often, and keep your hairpins out of the scree."
+  match worst_harm(outcome.first().score, outcome.last().score) {
+    :own_stones => "Your own stones did the most harm. Turn less often, and keep your hairpins out of the scree."
+    :shortcuts => "Shortcuts did the most harm. Turn sooner on open ground, and keep trees or crags inside your bends."
   }
-
-  "Shortcuts did the most harm. Turn sooner on open ground, and keep trees or crags inside your bends."
 }

@@ -70,6 +70,17 @@ pub fn Score.percent(self) -> Percent {
   100 * @steps(:in_use) / @fates.size
 }
 
+pub type Harm = own_stones | shortcuts
+
+// Which cost the trail more steps, from its scores on opening day and at the end of the season.
+pub fn worst_harm(_opening: Score, closing: Score) -> Harm {
+  if closing.steps(:buried) > closing.steps(:bypassed) + closing.steps(:washed_out) {
+    :own_stones
+  } else {
+    :shortcuts
+  }
+}
+
 // The scores that earn one, two and three stars.
 pub const star_scores: List<Int> = [55, 65, 80]
 

@@ -1,6 +1,7 @@
+import ./climb { Climb }
 import ./hikers { Hiker, Walk }
 import ./peaks { Peak }
-import ./slopes { good_presses, season_on, zigzag }
+import ./slopes { climbed, good_presses, season_on, zigzag }
 
 const trailhead = Spot { column: 26, row: 0 }
 
@@ -50,4 +51,20 @@ test "a crew that's left alone has its trail bypassed" {
 test "a crew that turns at every step buries its own trail" {
   score = score_on(each(Peak.all), zigzag(1))
   expect stars_for(score.percent()) == 0 and score.steps(:buried) > 100
+}
+
+// The two harms come closest with legs of these lengths.
+test "the crew is blamed just if its own stones are on most of the steps that were lost" {
+  set_time_limit(2m)
+  peak = each(Peak.all)
+  delay = each(0, 7, 14, 21)
+  climb = climbed(Climb(peak.ground(), peak.seed), zigzag(each(3..=10)).map(row => row + delay))
+  september = Season(climb, peak.seed).last_month()
+  lost = climb.trail.steps.filter(step => fate_of(step, september) != :in_use)
+  under_own_stones = lost.count(
+    step => climb.rockfall.stones.count(stone => not stone.has_fallen and stone.end() == step) >= 2
+  )
+
+  harm = worst_harm(Score.at_opening(climb.trail, climb.rockfall), Score(climb.trail, september))
+  expect (harm == :own_stones) == (under_own_stones * 2 > lost.size)
 }
