@@ -101,7 +101,8 @@ fn advice(outcome: Outcome) -> Str {
   }
 
   match worst_harm(outcome.first().score, outcome.last().score) {
-    :own_stones => "Your own stones did the most harm. Turn less often, and keep your hairpins out of the scree."
+    :own_stones =>
+      "Your own stones did the most harm. Turn less often, and keep your hairpins out of the scree."
     :shortcuts => "Shortcuts did the most harm. Turn sooner on open ground, and keep trees or crags inside your bends."
   }
 }

@@ -72,13 +72,11 @@ pub fn Score.percent(self) -> Percent {
 
 pub type Harm = own_stones | shortcuts
 
-// Which cost the trail more steps, from its scores on opening day and at the end of the season.
-pub fn worst_harm(_opening: Score, closing: Score) -> Harm {
-  if closing.steps(:buried) > closing.steps(:bypassed) + closing.steps(:washed_out) {
-    :own_stones
-  } else {
-    :shortcuts
-  }
+// Which cost the trail more steps. All that's lost after opening day is down to shortcuts, since
+// their gullies cause the washouts and shed the storms' stones.
+pub fn worst_harm(opening: Score, closing: Score) -> Harm {
+  lost_later = opening.steps(:in_use) - closing.steps(:in_use)
+  if opening.steps(:buried) > lost_later { :own_stones } else { :shortcuts }
 }
 
 // The scores that earn one, two and three stars.
