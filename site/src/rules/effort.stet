@@ -30,6 +30,9 @@ fn roughness_at(ground: Ground, rockfall: Rockfall, spot: Spot) -> Int {
     result > 100
   }
 
+  // Off the trail, it goes by the wear of boots and rain.
+  claim if not here.is_trail { result == wild_roughness(here) }
+
   patch = ground.at(spot)
   if not patch.is_trail { return wild_roughness(patch) }
   if patch.is_washed_out or is_buried(rockfall, spot) { 100 + damage_roughness } else { 100 }

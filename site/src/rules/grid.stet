@@ -14,6 +14,12 @@ pub data Spot { column: Column, row: Row }
 // Returns how far it is across the map, in centimeters, from a spot to its neighbor in the next
 // row. The cells are 6 m by 2 m.
 pub fn run_between(from: Spot, to: Spot) -> Int {
+  // It's the straight line between the middles of the two cells, rounded down.
+  spec across = 600 * (to.column - from.column)
+  claim if across.abs() <= 600 {
+    result > 0 and result * result <= across * across + 200 * 200 < (result + 1) * (result + 1)
+  }
+
   if from.column == to.column { 200 } else { 632 }
 }
 

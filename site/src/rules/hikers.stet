@@ -16,10 +16,12 @@ pub table Kind | label: Str     | per_month: Int | haste: Int | caution: Int | s
 
 pub data Hiker { kind: Kind, haste: Int, caution: Int, scruple: Size }
 
+// Whether both distance and steepness count against a path, in this hiker's measure.
+pub spec fn Hiker.minds_both(self) -> Bool { @haste > 0 and @caution > 0 }
+
 // No two hikers are quite alike.
 pub fn Hiker.new(kind: Kind, edit rng: Rng) -> Hiker {
-  // Everyone minds both distance and steepness.
-  claim result.kind == kind and result.haste > 0 and result.caution > 0
+  claim result.kind == kind and result.minds_both()
 
   Hiker {
     kind,

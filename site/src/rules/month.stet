@@ -17,7 +17,9 @@ pub data Month { walks: List<Walk>, ground: Ground, rockfall: Rockfall }
 // the trail below gullies and may send more stones down. Nothing else changes.
 pub spec fn Month.follows(self, ground: Ground, rockfall: Rockfall, trail: Trail) -> Bool {
   @walks.size == 25
-    and (every walk in @walks { is_fair(walk, ground, rockfall, trail) })
+    and (every walk in @walks {
+      walk.hiker.minds_both() and is_fair(walk, ground, rockfall, trail)
+    })
     and @rockfall.adds_to(rockfall, @ground)
     and every spot: Spot {
       (before, after) = (ground.at(spot), @ground.at(spot))
@@ -85,7 +87,7 @@ pub fn pass_month(
   party: [Hiker],
   edit weather: Rng,
 ) -> Month {
-  proved require party.size == 25
+  proved require party.size == 25 and every hiker in party { hiker.minds_both() }
   claim result.follows(old ground, old rockfall, trail)
   claim result.ground == ground and result.rockfall == rockfall
 

@@ -73,7 +73,7 @@ spec fn keeps_shape(ground: Ground, climb: Climb) -> Bool {
 pub fn Season.last_month(self) -> read Month { @months[@months.size - 1] }
 
 fn gather_party(edit rng: Rng) -> List<Hiker> {
-  claim result.size == 25
+  claim result.size == 25 and every hiker in result { hiker.minds_both() }
 
   var party = List<Hiker>()
   for kind in Kind.all {
