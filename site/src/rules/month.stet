@@ -14,13 +14,16 @@ pub data Month { walks: List<Walk>, ground: Ground, rockfall: Rockfall }
 
 // Whether the month keeps the rules, given the ground and the stones that it began with. Its hikers
 // choose fairly and trample just where they go. Then its storm deepens what's trampled, washes out
-// the trail below gullies and may send more stones down. Nothing else changes.
+// the trail below gullies and may send stones down from them. Nothing else changes.
 pub spec fn Month.follows(self, ground: Ground, rockfall: Rockfall, trail: Trail) -> Bool {
   @walks.size == 25
     and (every walk in @walks {
       walk.hiker.minds_both() and is_fair(walk, ground, rockfall, trail)
     })
     and @rockfall.adds_to(rockfall, @ground)
+    and (every i in rockfall.stones.size..@rockfall.stones.size {
+      @ground.at(@rockfall.stones[i].path[0]).gully >= 30
+    })
     and every spot: Spot {
       (before, after) = (ground.at(spot), @ground.at(spot))
       after.cover == before.cover

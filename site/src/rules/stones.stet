@@ -19,10 +19,12 @@ spec fn is_way_down(ground: Ground, from: Spot, to: Spot) -> Bool {
     and ground.at(to).level - ground.at(to).gully <= ground.at(from).level - ground.at(from).gully
 }
 
-// Whether the path starts on the mountain, stays on it, and never goes uphill.
+// Whether the path starts on the mountain, stays on it, and never goes uphill. It has to go at
+// least a row, if there's any way down.
 pub spec fn goes_down(ground: Ground, path: [Spot]) -> Bool {
   path.size > 0
     and ground.at(path[0]).cover != :sky
+    and (path.size > 1 or every to: Spot { not is_way_down(ground, path[0], to) })
     and every i in 1..path.size { is_way_down(ground, path[i - 1], path[i]) }
 }
 
@@ -31,9 +33,6 @@ fn roll(ground: Ground, from: Spot, edit rng: Rng) -> Stone {
   proved require ground.at(from).cover != :sky
   claim result.path[0] == from and goes_down(ground, result.path)
   claim terminates
-
-  // It does roll, if there's any way down.
-  claim result.path.size > 1 or every to: Spot { not is_way_down(ground, from, to) }
 
   var path: List<Spot> = [from]
   var here = from
