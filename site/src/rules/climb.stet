@@ -1,8 +1,9 @@
 // The crew's way up the mountain: the turns that it's told to make, and the stones that it digs
 // out.
 import random { Rng }
-import ./grid { Spot }
+import ./grid { Spot, rows }
 import ./ground { Cover, Ground, Patch }
+import ./peaks { is_on_mountain }
 import ./stones { Rockfall, goes_down }
 import ./trail { Heading, Trail }
 
@@ -55,8 +56,15 @@ pub fn Climb.next_heading(self) -> Heading {
   claim @trail.is_finished() or @trail.has_room(result)
 
   // Only a press or the edge of the mountain turns it, and a press does wherever there's room.
-  claim if @turns_owed == 0 and @trail.has_room(ahead) { result == ahead }
-  claim if @turns_owed > 0 and @trail.has_room(ahead.reversed()) { result != ahead }
+  spec column = @trail.end().column
+  spec next_row = @trail.steps.size
+  claim if next_row < rows and @turns_owed == 0 and is_on_mountain(column + ahead.shift, next_row) {
+    result == ahead
+  }
+
+  claim if next_row < rows and @turns_owed > 0 and is_on_mountain(column - ahead.shift, next_row) {
+    result != ahead
+  }
 
   heading = @trail.heading()
   wanted = if @turns_owed > 0 { heading.reversed() } else { heading }
