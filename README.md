@@ -11,6 +11,13 @@ It's written in Stet, whose pages are experimental. It has only been tried in Ch
     stet prove          # proves the claims
     stet release        # writes the site to site/dist
 
+## Questions for the owner
+
+- Should quick presses pile up? Each one makes a hairpin, at five a second, so a burst of taps keeps the crew zigzagging after it ends. The alternative is to drop a press while another is waiting.
+- Should the game wait for the last stone to land? In about one game in thirty, a stone is still rolling when the season opens or a storm ends, and jumps down to where it's counted. The alternative is to speed up the longest falls.
+- Should a line that clips the sky count as a corner? It does, and hikers keep off it only because the sky is so rough, which is tested and not proved. The alternative is to leave such lines out, which would allow a proof.
+- Should Space start the game just after the help is closed? It opens the help again, since that button has the focus. The alternative is to move the focus to the mountain.
+
 ## How it plays
 
 These are the choices that SPEC.md left open.
@@ -20,6 +27,7 @@ These are the choices that SPEC.md left open.
 - A shortcut is a straight line from one step of the trail to a later one, up to 40 rows ahead, with the trail all on one side of it. Each hiker has their own weights for distance and for steepness, and a least saving that's worth leaving the trail for. Rough ground counts as further, and trampled ground as less rough.
 - Each month's storm deepens the ground that three or more hikers have crossed, to 90 cm at most. A gully of 30 cm sheds stones, and washes out the trail at its foot.
 - A step is still in use if it isn't buried or washed out, and more than half of September's hikers walked on it. The score is the share of such steps, and 55%, 65% and 80% each earn a star.
+- The report blames your own stones if they buried more steps than were lost in the season. Stones from a gully count against the shortcuts.
 - Nothing is left to luck: the same turns on the same mountain give the same score.
 
 ## What's proved
@@ -28,13 +36,13 @@ These hold for every climb and season that site/src/rules can work out. They're 
 
 - **A hiker leaves the trail only for a shortcut that costs less, by their own measure, than the stretch that it skips,** on the ground as it is that month. They walk the whole of it, keep to the trail everywhere else, and reach the summit without a jump (`is_fair`, `Hiker.walk`).
   - They also cut every corner that's worth it to them, unless they're partway along another shortcut or take one as good from the same step. Every corner within 40 rows is found, as a straight line, and no other (`find_shortcuts`).
-  - The measure adds up distance and steepness over each step. Sound trail is the smoothest ground, and rubble or a washout makes it rougher. On the open slope, trampling smooths the ground and a gully roughens it (effort.stet). By how much, and each hiker's weights, are only tested.
-- **Stones never roll uphill.** Each move is to a neighboring spot in the row below, which is no higher on the ground as it was when the crew or the storm dislodged the stone (`goes_down`). A stone rolls at least a row if there's a way down. How far it goes, and which way it picks, are only tested.
+  - The measure adds up distance and steepness over each step. Sound trail is the smoothest ground, and rubble or a washout makes it rougher. On the open slope, trampling smooths the ground and a gully roughens it (effort.stet). Every hiker minds both distance and steepness. How much each of these counts is only tested.
+- **Stones never roll uphill.** Each move is to a neighboring spot in the row below, which is no higher on the ground as it was when the crew or the storm dislodged the stone (`goes_down`). A stone rolls at least a row if there's a way down. How far it goes, which way it picks, and whether it stops on the bottom row or falls off, are only tested.
 - **Every dislodged stone is counted once, as resting on the slope or fallen off the bottom.** Each pile holds just the stones that stopped there, and only a stone that reached the bottom row has fallen off (`Rockfall`, `Stone`). No later step or storm loses or moves a stone. None ever touches the sky, which is just what's outside the mountain's outline (`Peak.ground`).
 - The trail is unbroken and stays on the mountain, and the crew can always go on. It turns only for a press or at the edge, and a press is used up only by a hairpin. The ground is dug along the trail and nowhere else. A hairpin dislodges its ground's number of stones, and another step one at most (`Trail`, `Climb`).
 - The ground is trampled just where hikers left the trail. A storm deepens what three or more have crossed, to 90 cm at most, and washes out the steps just below a gully of 30 cm. It changes no other ground, and its stones start in those gullies (`storm`). How deep it cuts, and how many stones it loosens, are only tested.
-- A step is in use just if it isn't under two stones or washed out, and more than half of the month's hikers walked on it (`fate_of`). The score is the share of those steps, rounded down, so it's 100 only if all of them are (`Score.percent`). Each month's survey has that month's ground, stones and score. Its tracks, the stars and the corners cut per hiker are only tested.
-- Logging a trail never lowers or loses a best score, or changes another mountain's (`Logbook.offer`). Saving the logbook in the browser is only tested.
+- A step is in use just if it isn't under two stones or washed out, and more than half of the month's hikers walked on it (`fate_of`). The score is the share of those steps, rounded down, so it's 100 only if all of them are (`Score.percent`). Each month's survey has that month's ground, stones and score. Its tracks, the stars, the advice and the corners cut per hiker are only tested.
+- Logging a trail never lowers or loses a best score, or changes another mountain's (`Logbook.offer`). That a trail is logged at the summit, and saved in the browser, is only tested.
 - Nothing on the page draws a random number without a seed, except for the pitch of the stones' rattle. The compiler checks that (app.stet).
 
 ## What's only tested
@@ -43,7 +51,7 @@ The proofs stop at the rules. That the page passes them the chosen mountain and 
 
 Besides the parts named above, tests cover that no hiker steps into the sky or finds their whole walk costlier than the trail, and that a stone is replayed downward to where it's counted. They also cover that three stars can be won on every mountain, though none by never tapping or by turning at every step. Some tuning, such as a stone's starting speed and how hard the trail brakes it, has no test of its own, and shows only in those games' scores.
 
-Page tests play whole games in Chromium. They try the mouse, touch, the keys, pausing, reloading and a phone's screen. They read back the figures, and sample the colors of the trail, the stones and the gullies on the canvas.
+Page tests play whole games in Chromium. They try the mouse, touch, the keys, pausing, reloading, and windows from 320 by 240 pixels up. They read back the figures, and sample the colors of the trail, the stones and the gullies on the canvas.
 
 The scenery, the moving figures and the rain were only checked by eye. The sounds are played in the tests, but nobody has listened to them.
 

@@ -72,7 +72,7 @@ fn place_of(walk: Walk, steps: F64) -> Point {
   point_along(walk.path.map(spot => point_of(spot)), steps)
 }
 
-// The stones that this month's storm loosens roll fast enough to land before it's over.
+// The stones that this month's storm loosens roll fast, so that nearly all land before it's over.
 fn draw_stones(pen: Pen, day: Day, before: Survey, after: Survey) {
   for number, stone in after.rockfall.stones {
     if number < before.rockfall.dislodged() {
