@@ -56,6 +56,17 @@ test "a best trail from another tab is listed, and dashed on its own mountain al
   expect not has_dashes(tab)
 }
 
+test "the dashed line stays for the climb, and is put away at the summit" {
+  set_time_limit(2m)
+  tab = open_game()
+  tab.store(:local, "logbook", saved_best(66, 156))
+  tab.click("Start digging")
+  wait(30s)
+  expect has_dashes(tab)
+  wait(2s)
+  expect tab.is_visible("The trail is open!") and not has_dashes(tab)
+}
+
 test "a damaged logbook counts as an empty one" {
   tab = open_game()
   tab.store(:local, "logbook", each(saved_best(66, 200), saved_best(101, 156)))
