@@ -89,3 +89,55 @@ test "Space carries on a season that was paused with the button" {
   tab.press("space")
   expect not tab.is_visible("Carry on")
 }
+
+fn is_helping(tab: BrowserTab) -> Bool { tab.is_visible(role(:dialog)) }
+
+test "Space starts the climb once the help is closed" {
+  tab = open_game()
+  tab.click(role(:button, "How to play"))
+  expect is_helping(tab)
+  match each("click", "escape", "space") {
+    "click" => tab.click("Got it")
+    "escape" => tab.press("escape")
+    else => tab.press_in("Got it", "space")
+  }
+
+  wait(1s)
+  expect tab.is_visible("Start digging") and not is_helping(tab)
+  tab.press("space")
+  expect not is_helping(tab)
+  dig_to(tab, 5)
+  expect figure(tab, "Hairpins") == "0"
+}
+
+test "Space carries on the season once the help is closed" {
+  set_time_limit(2m)
+  tab = open_game()
+  play_to_season(tab, [])
+  tab.click(role(:button, "How to play"))
+  tab.click("Got it")
+  expect tab.is_visible("Carry on")
+  tab.press("space")
+  expect not is_helping(tab)
+  wait(7400ms)
+  expect tab.texts(css(".caption")) == ["June storm"]
+}
+
+test "Space after a click on Sound starts the climb, and leaves the sound off" {
+  tab = open_game()
+  tab.click("Sound")
+  tab.press("space")
+  expect tab.attribute("Sound", "aria-pressed") == "false"
+  dig_to(tab, 5)
+  expect figure(tab, "Hairpins") == "0"
+}
+
+test "Space presses Sound if it was reached with Tab, and the crew waits" {
+  tab = open_game()
+  tab.press("tab")
+  expect tab.is_focused("Sound")
+  for is_on in [false, true] {
+    tab.press("space")
+    expect tab.attribute("Sound", "aria-pressed") == "{is_on}" and tab.is_visible("Start digging")
+  }
+}
