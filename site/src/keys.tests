@@ -48,11 +48,17 @@ test "S skips the season and nothing else, and R leaves the report" {
   expect tab.is_visible("Start digging")
 }
 
+// How long it takes to get to each phase that can be paused from the one before, and its caption.
+const phases: List<(Duration, Text)> = [
+  (1s, "Tap or press Space to turn"),
+  (31s, "The trail is open!"),
+  (3s, "June"),
+]
+
 test "however the game was paused, and in any phase, Space, P and the button each carry on" {
   set_time_limit(3m)
   tab = open_game()
   tab.click("Start digging")
-  phases = [(1s, "Tap or press Space to turn"), (31s, "The trail is open!"), (3s, "June")]
   for (delay, caption) in phases {
     wait(delay)
     for pause in ["click", "enter", "p", "hide"] {
@@ -140,4 +146,95 @@ test "Space presses Sound if it was reached with Tab, and the crew waits" {
     tab.press("space")
     expect tab.attribute("Sound", "aria-pressed") == "{is_on}" and tab.is_visible("Start digging")
   }
+}
+
+// Runs `check` wherever the game can be waiting for Space. Each call has to leave it waiting again.
+fn in_each_wait(tab: BrowserTab, check: fn()) {
+  check()
+  tab.click("Start digging")
+  for (delay, caption) in phases {
+    wait(delay)
+    tab.press("p")
+    check()
+    expect tab.is_visible(caption)
+    tab.press("p")
+  }
+}
+
+// The game has to be waiting, and Space has to set it going and do nothing else.
+fn try_space(tab: BrowserTab) {
+  is_at_trailhead = tab.is_visible("Start digging")
+  sound = tab.attribute("Sound", "aria-pressed")
+  expect not is_helping(tab) and (is_at_trailhead or tab.is_visible("Carry on"))
+  tab.press("space")
+  expect not is_helping(tab) and tab.attribute("Sound", "aria-pressed") == sound
+  expect tab.is_enabled("Pause")
+  tab.press(if is_at_trailhead { "r" } else { "p" })
+}
+
+fn use_button(tab: BrowserTab, label: Str, way: Str) {
+  button = role(:button, label)
+  match way {
+    "click" => tab.click(button)
+    "tap" => tab.tap(button)
+    "focus and click" => {
+      tab.focus(button)
+      tab.click(button)
+    }
+    "slide off" => {
+      tab.hover(button)
+      tab.pointer_down()
+      tab.point_at(button, -100.0, 5.0)
+      tab.pointer_up()
+    }
+    else => tab.press_in(button, way)
+  }
+}
+
+// What's outside the help there is the mountain, where a click would start the climb.
+fn close_help(tab: BrowserTab, way: Str) {
+  match way {
+    "escape" => tab.press("escape")
+    "click outside" => {
+      tab.point_at(role(:dialog), -50.0, 200.0)
+      tab.pointer_down()
+      tab.pointer_up()
+    }
+    "tap outside" => {
+      tab.finger_down(role(:dialog), -50.0, 200.0)
+      tab.finger_up()
+    }
+    else => use_button(tab, "Got it", way)
+  }
+}
+
+test "however the help was opened and closed, the game waits for the next Space" {
+  set_time_limit(4m)
+  opening = each("click", "tap", "enter", "space")
+  tab = open_game()
+  in_each_wait(tab, () => {
+    for closing in ["click", "tap", "enter", "space", "escape", "click outside", "tap outside"] {
+      use_button(tab, "How to play", opening)
+      expect is_helping(tab)
+      close_help(tab, closing)
+      try_space(tab)
+    }
+  })
+}
+
+test "a button that the mouse or a finger has touched doesn't take the next Space" {
+  set_time_limit(4m)
+  tab = open_game()
+  in_each_wait(tab, () => {
+    for way in ["click", "tap", "focus and click"] {
+      use_button(tab, "Sound", way)
+      try_space(tab)
+    }
+
+    for label in ["Sound", "How to play", "Start over", "Skip to the end"] {
+      if not tab.is_visible(role(:button, label)) { continue }
+      use_button(tab, label, "slide off")
+      try_space(tab)
+    }
+  })
 }
