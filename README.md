@@ -13,16 +13,15 @@ It's written in Stet, whose pages are experimental. It has only been tried in Ch
 
 ## Questions for the owner
 
-- Should quick presses pile up? Each one makes a hairpin, at five a second, so a burst of taps keeps the crew zigzagging after it ends. The alternative is to drop a press while another is waiting.
 - Should the game wait for the last stone to land? In about one game in thirty, a stone is still rolling when the season opens or a storm ends, and jumps down to where it's counted. The alternative is to speed up the longest falls.
 - Should a line that clips the sky count as a corner? It does, and hikers keep off it only because the sky is so rough, which is tested and not proved. The alternative is to leave such lines out, which would allow a proof.
-- Should Space start the game just after the help is closed? It opens the help again, since that button has the focus. The alternative is to move the focus to the mountain.
 
 ## How it plays
 
 These are the choices that SPEC.md left open.
 
-- The crew turns by itself at the mountain's edge. It turns at most once in a step, so a press that comes sooner, or where there's no room, waits its turn.
+- The crew turns by itself at the mountain's edge. It turns at most once in a step, so a press that comes sooner, or where there's no room, waits its turn. Quick presses pile up, since each one is a hairpin.
+- However the help was opened and closed, the next Space starts the climb or carries on a paused game, and so does a Space after a click or tap on Sound. The press that closes the help does nothing else. Space presses Sound, How to play or the season's buttons only if they were reached with Tab, and never during the climb.
 - A hairpin dislodges from 3 stones in forest to 14 in scree, and ordinary digging dislodges a few. Two stones on one step bury it. A stone is counted where it will end up, even while it's still shown rolling.
 - A shortcut is a straight line from one step of the trail to a later one, up to 40 rows ahead, with the trail all on one side of it. Each hiker has their own weights for distance and for steepness, and a least saving that's worth leaving the trail for. Rough ground counts as further, and trampled ground as less rough.
 - Each month's storm deepens the ground that three or more hikers have crossed, to 90 cm at most. A gully of 30 cm sheds stones, and washes out the trail at its foot.

@@ -54,11 +54,18 @@ view Tools() {
     @shows_help = true
   }
 
+  // The dialog would hand the focus back to its button, where Space would open it again.
+  fn close_help() {
+    @shows_help = false
+    keys.focus_game()
+  }
+
   <div
     class="tools"
     role="group"
     aria-label="Sound and help"
     on.keydown={keys.leave_space_to_buttons(event)}
+    on.mousedown={keys.keep_focus_off_buttons(event)}
   >
     <button
       class="ghost icon"
@@ -80,5 +87,5 @@ view Tools() {
     </button>
   </div>
   <tooltips.Tooltips/>
-  if @shows_help { <Help on.close={@shows_help = false}/> }
+  if @shows_help { <Help on.close={close_help()}/> }
 }

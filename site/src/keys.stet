@@ -39,3 +39,12 @@ pub fn leave_space_to_buttons(event: KeyEvent) {
   if event.target_is_self { return }
   if event.key == " " and game.phase is not :climbing | :summit { event.stop_propagation() }
 }
+
+// This goes on the same groups, so that only a button that was reached by keyboard takes Space. A
+// tap sends a mousedown too.
+pub fn keep_focus_off_buttons(event: PointerEvent) {
+  event.prevent_default()
+  focus_game()
+}
+
+pub fn focus_game() { Window.focus("game") }

@@ -213,6 +213,8 @@ test "however the help was opened and closed, the game waits for the next Space"
   opening = each("click", "tap", "enter", "space")
   tab = open_game()
   in_each_wait(tab, () => {
+    // During the climb, Space means the crew, so it can't open the help.
+    if opening == "space" and tab.is_visible("Turn") { return }
     for closing in ["click", "tap", "enter", "space", "escape", "click outside", "tap outside"] {
       use_button(tab, "How to play", opening)
       expect is_helping(tab)

@@ -86,6 +86,7 @@ pub view Summer(outcome: Outcome, day: Day) {
     role="group"
     aria-label="Playback"
     on.keydown={keys.leave_space_to_buttons(event)}
+    on.mousedown={keys.keep_focus_off_buttons(event)}
   >
     <PauseButton/>
     <button on.click={game.end_season()}><Icon name={icons.fast_forward}/>"Skip to the end"</button>
