@@ -1,4 +1,4 @@
-import test_tabs { css, role, wait }
+import test_tabs { BrowserTab, css, role, wait }
 import ./playing {
   clear_steps, color_at, expected_fate, expected_fates, fates, figure, open_game, play_to_season,
   tread,
@@ -104,4 +104,29 @@ test "zooming one map zooms the other" {
   wait(1s)
   expect tab.bounding_box(css("#before")).width.is_near(2.0 * whole, 1.0)
   expect tab.bounding_box(css("#after")).width.is_near(2.0 * whole, 1.0)
+}
+
+fn open_report() -> BrowserTab {
+  tab = open_game()
+  play_to_season(tab, [8, 16, 25])
+  tab.click("Skip to the end")
+  tab
+}
+
+test "on a phone or a laptop, the maps are big enough to read and no zoom button covers one" {
+  set_time_limit(4m)
+  tab = open_report()
+  for (width, height, least) in [
+    (640, 360, 200.0), (667, 375, 200.0), (740, 360, 200.0), (1280, 800, 200.0), (390, 844, 182.0),
+  ] {
+    tab.resize(width, height)
+    for map in tab.bounding_boxes(css(".maps canvas")) {
+      expect map.width >= least
+      expect not tab.bounding_boxes(css(".maps button")).any(button => button.overlaps(map))
+    }
+
+    score = tab.bounding_box(css(".verdict b", text: "48%"))
+    expect score.y >= 0.0 and score.y + score.height <= F64(height)
+    expect not tab.overflows_horizontally(css("html"))
+  }
 }
