@@ -1,4 +1,4 @@
-import test_tabs { css, wait }
+import test_tabs { BrowserTab, css, wait }
 import ./playing { canvas, color_at, dig_to, figure, open_game, play_to_season, steps_dug, tread }
 
 with test_tabs
@@ -91,13 +91,14 @@ test "on a phone nothing spills sideways, and the mountain comes into view for t
 }
 
 // Windows of every shape, with sizes on both sides of each width at which the layout changes.
-fn window_sizes() -> List<(Int, Int)> {
-  [320, 426, 568, 639, 640, 760, 761, 1280].flat_map(
-    width => [240, 380, 620, 800].map(height => (width, height))
+fn window_sizes(more_widths: [Int] = [], more_heights: [Int] = []) -> List<(Int, Int)> {
+  heights = [240, 380, 620, 800] + more_heights
+  ([320, 426, 568, 639, 640, 760, 761, 1280] + more_widths).flat_map(
+    width => heights.map(height => (width, height))
   )
 }
 
-test "in any window, the whole mountain is in view for the climb, and the maps can be made out" {
+test "in any window, the whole mountain is in view for the climb" {
   set_time_limit(3m)
   tab = open_game()
   for (width, height) in window_sizes() {
@@ -108,14 +109,49 @@ test "in any window, the whole mountain is in view for the climb, and the maps c
     expect box.y >= 0.0 and box.y + box.height <= F64(height)
     tab.press("r")
   }
+}
 
+// In a window too small for 200 pixels, a map fills half of the width, or of what's left beside
+// the panel, as far as the height allows.
+fn least_map_width(width: Int, height: Int) -> F64 {
+  if width < 640 { return F64(min(width - 20, 520) - 6) / 2.0 }
+  if height < 360 {
+    return (min(F64(height - 80) * 1.6, F64(width - 420)) - 12.0) / 2.0
+  }
+
+  200.0
+}
+
+fn check_report(tab: BrowserTab, width: Int, height: Int) {
+  (before, after) = (tab.bounding_box(css("#before")), tab.bounding_box(css("#after")))
+  expect min(before.width, after.width) >= least_map_width(width, height)
+  expect after.width.is_near(before.width, 0.1) and after.height.is_near(before.height, 0.1)
+  expect after.y == before.y and after.x >= before.x + before.width
+  expect not tab.overflows_horizontally(css("html"))
+    and not tab.overflows_horizontally(css(".panel"))
+
+  // Nothing lies over a map, and the zoom buttons don't lie over anything else either.
+  buttons = tab.bounding_boxes(css(".maps button"))
+  others = tab.bounding_boxes(css("header, .panel"))
+  expect buttons.size == 3
+  expect not (buttons + others).any(box => box.overlaps(before) or box.overlaps(after))
+  expect not buttons.any(button => others.any(box => box.overlaps(button)))
+
+  if width >= 640 and height >= 360 {
+    for box in [before, after, tab.bounding_box(css(".verdict b"))] {
+      expect box.y >= 0.0 and box.y + box.height <= F64(height)
+    }
+  }
+}
+
+test "in any window, the maps are side by side, big enough to read and clear of the buttons" {
+  set_time_limit(4m)
+  tab = open_game()
   play_to_season(tab, [])
   tab.press("s")
-  for (width, height) in window_sizes() {
+  for (width, height) in window_sizes(more_widths: [959, 960], more_heights: [359, 360, 479, 480]) {
     tab.resize(width, height)
-    expect tab.bounding_box(css("#before")).width >= 100.0
-    expect tab.bounding_box(css("#after")).width >= 100.0
-    expect not tab.overflows_horizontally(css("html"))
+    check_report(tab, width, height)
   }
 }
 
