@@ -162,7 +162,7 @@ progress::-webkit-progress-bar { background: var(--seam) }
 .peaks .name { flex: 1 }
 .peaks label:has(:checked) { border-color: var(--gold) }
 
-.figures { display: flex; gap: 6px; margin: 0 }
+.figures { display: flex; flex-wrap: wrap; gap: 6px; margin: 0 }
 .figures div { flex: 1; padding: 8px 12px; border-radius: var(--radius); background: var(--well) }
 .figures dt { font-size: 0.8rem; color: var(--faint) }
 .figures dd { margin: 0; font-size: 1.25rem; font-weight: 700; font-variant-numeric: tabular-nums }
@@ -211,7 +211,14 @@ i.hiker { width: 12px; height: 12px; border-radius: 6px }
 .bar { display: flex; height: 12px; overflow: hidden; border-radius: 6px }
 .bar i { transition: flex-grow 0.5s }
 
-.fates, .cutters { display: grid; grid-template-columns: 1fr 1fr; gap: 2px 24px; margin: 0 }
+/* These have two columns, or one in a narrow panel. */
+.fates, .cutters {
+  display: grid;
+  grid-template-columns: repeat(auto-fit, minmax(max(130px, 40%), 1fr));
+  gap: 2px 24px;
+  margin: 0;
+}
+
 :is(.fates, .cutters) div { display: flex; justify-content: space-between }
 :is(.fates, .cutters) dt { display: flex; align-items: center; gap: 8px; color: var(--faint) }
 .fates dt i { width: 18px; height: 7px; border-radius: 4px }
@@ -230,20 +237,30 @@ i.hiker { width: 12px; height: 12px; border-radius: 6px }
 .maps figcaption { margin: 0 0 6px; color: var(--faint) }
 .maps figcaption b { font: 700 1.3rem var(--font-heading); color: var(--cream) }
 .maps .zoomable-frame { border-radius: 14px }
-.maps button { background: #16241fd0; color: var(--cream) }
-
-.maps :has(> button) { inset: 6px 6px auto auto; flex-direction: column }
+.maps button { background: #ffffff1c; color: var(--cream) }
+.maps .zoomable-buttons { inset: auto 0 calc(100% + 6px) auto; flex-direction: row }
 
 /* The maps zoom together, so one set of buttons does for both. */
-.maps figure:first-child button { display: none }
+.maps figure:first-child .zoomable-buttons { display: none }
 
 .verdict h2 { font-size: 1.05rem; font-weight: 500; outline: none }
 .verdict h2 b { display: block; font: 700 4rem/1 var(--font-heading); color: var(--gold) }
-.rating { display: flex; align-items: center; gap: 10px; margin-top: 8px; color: var(--faint) }
+.rating { display: flex; flex-wrap: wrap; align-items: center; gap: 4px 10px; margin-top: 8px; color: var(--faint) }
 .rating svg { width: 26px; height: 26px }
 
 .stars { display: inline-flex; gap: 2px; color: #ffffff50 }
 .stars .won { color: var(--gold); fill: var(--gold) }
+
+/* In a small window the report's panel gives way to the maps, which stay in view as it scrolls.
+   There's no room for the zoom buttons beside a caption, so they go below. */
+@media (width < 960px), (height < 480px) {
+  :where(.game:has(.maps)) h1 { font-size: 1.1rem }
+  .game:where(:has(.maps)) { grid-template-columns: auto minmax(0, 340px); gap: 10px 14px; padding: 10px }
+  .maps { position: sticky; top: 10px; width: min((100dvh - 80px) * 1.6, 64vw); gap: 6px }
+  .maps figcaption { font-size: 0.75rem }
+  .maps figcaption b { font-size: 1.05rem }
+  .maps .zoomable-buttons { position: static; justify-content: end; margin-top: 6px }
+}
 
 /* With no room beside the panel, the mountain goes above it, and still has to fit the window. */
 @media (max-width: 760px) and (orientation: portrait), (width < 640px) {
@@ -258,7 +275,5 @@ i.hiker { width: 12px; height: 12px; border-radius: 6px }
   .game > header { align-items: center }
   h1 { font-size: 1.3rem }
   .stage { position: relative; top: 0; justify-self: center }
-  .maps { width: 100%; gap: 6px }
-  .maps figcaption { font-size: 0.75rem }
-  .maps figcaption b { font-size: 1.05rem }
+  .maps { position: static; width: 100% }
 }
