@@ -1,8 +1,9 @@
-import test_tabs { BrowserTab, css, role, wait }
+import test_tabs { BrowserTab, css, in_row, role, wait }
 import ./playing {
   clear_steps, color_at, expected_fate, expected_fates, fates, figure, open_game, play_to_season,
   tread,
 }
+import ./rules/grid { Spot }
 import ./rules/slopes { good_presses, season_on, zigzag }
 
 with test_tabs
@@ -128,5 +129,32 @@ test "on a phone or a laptop, the maps are big enough to read and no zoom button
     score = tab.bounding_box(css(".verdict b", text: "48%"))
     expect score.y >= 0.0 and score.y + score.height <= F64(height)
     expect not tab.overflows_horizontally(css("html"))
+    expect tab.is_visible("Hikers' tracks") and tab.is_visible("Gullies")
+  }
+}
+
+// Whether the map has this color, give or take `slack`, anywhere across a spot's cell.
+fn has_color(tab: BrowserTab, map: Str, spot: Spot, color: (Int, Int, Int), slack: Int) -> Bool {
+  any nudge in -6..=6 {
+    (r, g, b) = color_at(tab, map, spot.column, spot.row, nudge: nudge)
+    [r - color.0, g - color.1, b - color.2].all(gap => gap.abs() <= slack)
+  }
+}
+
+test "the key's samples have the colors that tracks and gullies have on the map" {
+  set_time_limit(4m)
+  month = season_on(:larch, [8, 16, 25]).last_month()
+  busiest = month.walks.flat_map(walk => walk.path).max_by(spot => month.ground.at(spot).footfalls)
+    else panic("nobody came")
+  tab = open_report()
+
+  // A track is a little see-through.
+  for (label, color, slack) in [
+    ("Hikers' tracks", (201, 143, 60), 20), ("Gullies", (46, 26, 16), 0),
+  ] {
+    style = tab.attribute(in_row(label, css("i")), "style") else ""
+    expect style.contains("background-color: rgb({color.0}, {color.1}, {color.2})")
+    expect has_color(tab, "#after", busiest, color, slack)
+    expect not has_color(tab, "#before", busiest, color, slack)
   }
 }
