@@ -212,7 +212,7 @@ i.hiker { width: 12px; height: 12px; border-radius: 6px }
 .bar i { transition: flex-grow 0.5s }
 
 /* These have two columns, or one in a narrow panel. */
-.fates, .cutters {
+.fates, .marks, .cutters {
   display: grid;
   grid-template-columns: repeat(auto-fit, minmax(max(130px, 40%), 1fr));
   gap: 2px 24px;
@@ -220,9 +220,15 @@ i.hiker { width: 12px; height: 12px; border-radius: 6px }
 }
 
 :is(.fates, .cutters) div { display: flex; justify-content: space-between }
-:is(.fates, .cutters) dt { display: flex; align-items: center; gap: 8px; color: var(--faint) }
-.fates dt i { width: 18px; height: 7px; border-radius: 4px }
+:is(.fates, .cutters) dt, .marks li { display: flex; align-items: center; gap: 8px; color: var(--faint) }
+.fates dt i, .marks i { width: 18px; height: 7px; border-radius: 4px }
 :is(.fates, .cutters) dd { margin: 0; font-weight: 700; font-variant-numeric: tabular-nums }
+
+.marks { margin-top: 2px; padding: 0; list-style: none }
+.marks li { margin: 0; font-size: 0.875rem }
+
+/* A gully is nearly as dark as the page, so its sample has a rim of meadow. */
+.marks .gully { border-block: 1px solid; box-shadow: 0 0 0 1.5px #94b359 }
 
 .maps {
   grid-area: stage;

@@ -4,7 +4,7 @@ import icons { Icon }
 import extra/zoomable { Zoom, Zoomable }
 import ./figures { Fates, Stars, StoneCount }
 import ./game { Outcome }
-import ./picture/map { draw_survey }
+import ./picture/map { draw_survey, gully_bank_color, gully_color, track_color }
 import ./picture/mountain
 import ./picture/pen { pen_for, wash }
 import ./rules/hikers { Kind }
@@ -71,9 +71,24 @@ pub view Report(outcome: Outcome) {
       <Icon name={icons.mountain}/>"Next mountain"
     </button>
   </div>
-  <Fates score={@score}/>
+  <div><Fates score={@score}/><Marks/></div>
   <StoneCount rockfall={outcome.last().rockfall}/>
   <Cutters season={outcome.season}/>
+}
+
+// The key to what's on the map besides the trail.
+view Marks() {
+  <ul class="marks">
+    <li><i style.background-color={track_color}></i>"Hikers' tracks"</li>
+    <li>
+      <i
+        class="gully"
+        style.background-color={gully_color}
+        style.border-color={gully_bank_color}
+      ></i>
+      "Gullies"
+    </li>
+  </ul>
 }
 
 view Cutters(season: Season) {

@@ -143,9 +143,9 @@ fn has_color(tab: BrowserTab, map: Str, spot: Spot, color: (Int, Int, Int), slac
 
 test "the key's samples have the colors that tracks and gullies have on the map" {
   set_time_limit(4m)
-  month = season_on(:larch, [8, 16, 25]).last_month()
-  busiest = month.walks.flat_map(walk => walk.path).max_by(spot => month.ground.at(spot).footfalls)
-    else panic("nobody came")
+
+  // Fourteen hikers cut straight up through here, and their gully is narrower than their track.
+  shortcut = Spot { column: 12, row: 60 }
   tab = open_report()
 
   // A track is a little see-through.
@@ -154,7 +154,7 @@ test "the key's samples have the colors that tracks and gullies have on the map"
   ] {
     style = tab.attribute(in_row(label, css("i")), "style") else ""
     expect style.contains("background-color: rgb({color.0}, {color.1}, {color.2})")
-    expect has_color(tab, "#after", busiest, color, slack)
-    expect not has_color(tab, "#before", busiest, color, slack)
+    expect has_color(tab, "#after", shortcut, color, slack)
+    expect not has_color(tab, "#before", shortcut, color, slack)
   }
 }

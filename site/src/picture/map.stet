@@ -9,7 +9,9 @@ import ./path { draw_flag, draw_signpost, draw_tread, mark_step, smoothed }
 import ./pen { Pen, line, polygon }
 import ./rubble
 
-pub const track_color = "#c98f3c"
+pub const track_color: Literal = "#c98f3c"
+pub const gully_color: Literal = "#2e1a10"
+pub const gully_bank_color: Literal = "#6b3f1f"
 
 pub table color_of(fate: Fate) -> Str {
   :in_use     => path.tread_color
@@ -45,8 +47,8 @@ pub fn draw_gullies(pen: Pen, tracks: [Track], before: Ground, after: Ground, sh
     )
     if depths.all(depth => depth < F64(real_gully)) { continue }
     points = smoothed(track.path)
-    polygon(pen, channel(points, depths, 0.045), "#6b3f1f")
-    polygon(pen, channel(points, depths, 0.02), "#2e1a10")
+    polygon(pen, channel(points, depths, 0.045), gully_bank_color)
+    polygon(pen, channel(points, depths, 0.02), gully_color)
   }
 }
 
