@@ -1,9 +1,9 @@
-import test_tabs { BrowserTab, wait }
-import ./playing { canvas, color_at, dig_to, figure, open_game, play, tread }
+import test_tabs { BrowserTab, css, wait }
+import ./playing { canvas, color_at, dig_to, fates, figure, open_game, play, play_to_season, tread }
 import ./rules/climb { Climb }
 import ./rules/grid { Spot }
 import ./rules/peaks { Peak }
-import ./rules/slopes { climbed }
+import ./rules/slopes { climbed, season_on }
 
 with test_tabs
 
@@ -48,4 +48,61 @@ fn shows_stone(tab: BrowserTab, spot: Spot) -> Bool {
     color_at(tab, canvas, spot.column, spot.row, nudge: 2 * nudge) is (221, 162, 124)
       | (189, 116, 80)
   }
+}
+
+fn colors_across(tab: BrowserTab, spot: Spot) -> List<Int> {
+  [-4, -2, 0, 2, 4].flat_map(nudge => {
+    (r, g, b) = color_at(tab, canvas, spot.column, spot.row, nudge: nudge)
+    [r, g, b]
+  })
+}
+
+// Waits for the caption to change, and returns how much a spot's color changed in the same frame.
+fn change_at_end_of(tab: BrowserTab, caption: Str, spot: Spot) -> Int {
+  expect tab.is_visible(caption)
+  var before = List<Int>()
+  while tab.is_visible(caption) {
+    before = colors_across(tab, spot)
+    wait(100ms)
+  }
+
+  after = colors_across(tab, spot)
+  List.filled_by(after.size, i => (after[i] - before[i]).abs()).max() else 0
+}
+
+fn final_counts(tab: BrowserTab) -> List<Text> {
+  tab.click("Skip to the end")
+  tab.texts(css(".verdict b")) + fates(tab) + [figure(tab, "Dislodged"), figure(tab, "Fallen off")]
+}
+
+test "a stone that rolls 144 rows from the last hairpin has landed before June begins" {
+  set_time_limit(3m)
+  stone = season_on(:cinder, [135])
+      .last_month().rockfall.stones
+      .first_where(stone => (stone.path[0].row, stone.end().row) == (154, 10))
+    else panic("there's no such stone")
+  tab = open_game()
+  tab.click(css("label", showing: "Cinder Cone"))
+  play(tab, [135])
+  wait(6500ms)
+  expect change_at_end_of(tab, "The trail is open!", stone.end()) == 0
+  expect tab.is_visible("June") and shows_stone(tab, stone.end())
+  expect final_counts(tab) == ["28%", "45", "92", "10", "9", "147", "8"]
+}
+
+test "a stone that the August storm sends down 120 rows has landed before September begins" {
+  set_time_limit(3m)
+  stone = season_on(:rattle, [63])
+      .last_month().rockfall.stones
+      .first_where(stone => (stone.path[0].row, stone.end().row) == (128, 8))
+    else panic("there's no such stone")
+  tab = open_game()
+  tab.click(css("label", showing: "Old Rattlebones"))
+  play_to_season(tab, [63])
+  wait(20s)
+
+  // The storm's last frame is still a shade darker.
+  expect change_at_end_of(tab, "August storm", stone.end()) <= 20
+  expect tab.is_visible("September") and shows_stone(tab, stone.end())
+  expect final_counts(tab) == ["44%", "70", "75", "7", "4", "147", "14"]
 }
