@@ -1,7 +1,7 @@
 // The state of the game, and the clock that moves it along.
 import storage
 import ./rules/calendar { Day, day_at }
-import ./rules/climb { Climb, steps_per_second }
+import ./rules/climb { Climb, steps_per_second, summit_rest }
 import ./rules/grid { top_row }
 import ./rules/logbook { Entry, Logbook }
 import ./rules/peaks { Peak }
@@ -9,9 +9,6 @@ import ./rules/score { stars_for }
 import ./rules/season { Season }
 import ./rules/survey { Survey, surveys_of }
 import ./sound
-
-// The crew rests at the top for as long as this many steps take, while the last stones land.
-const summit_rest = 14.0
 
 pub type Phase = ready | climbing | summit | season | report
 

@@ -1,15 +1,14 @@
 // What's drawn over the mountain while the crew is at work.
 import browser
-import ../rules/climb { Climb, steps_per_second }
+import ../rules/climb { Climb }
 import ../rules/effort { is_buried }
 import ../rules/grid { Spot, top_row }
 import ../rules/peaks
-import ../rules/stones { Stone }
 import ./layout { Point, column_width, point_of, row_height }
 import ./path { draw_flag, draw_signpost, draw_tread, mark_step, point_along }
 import ./pen { Pen, disc }
 import ./people { draw_digger }
-import ./rubble { draw_stone, has_landed }
+import ./rubble { draw_stone, has_landed, rolled_in_climb }
 
 // `progress` is how many steps the crew has had time for, and goes on past the summit.
 pub fn draw_climb(pen: Pen, climb: Climb, progress: F64) {
@@ -31,7 +30,7 @@ pub fn draw_climb(pen: Pen, climb: Climb, progress: F64) {
 // A step isn't shown as buried while a stone is still on its way there.
 fn draw_rockfall(pen: Pen, climb: Climb, points: [Point], progress: F64) {
   stones = climb.rockfall.stones
-  rolling = stones.filter(stone => not has_landed(stone, seconds_loose(stone, progress)))
+  rolling = stones.filter(stone => not has_landed(stone, rolled_in_climb(stone, progress)))
   for step in climb.trail.steps {
     if is_buried(climb.rockfall, step) and not rolling.any(stone => stone.end() == step) {
       mark_step(pen, points, step.row, path.buried_color)
@@ -39,13 +38,8 @@ fn draw_rockfall(pen: Pen, climb: Climb, points: [Point], progress: F64) {
   }
 
   for number, stone in stones {
-    draw_stone(pen, stone, number, seconds_loose(stone, progress))
+    draw_stone(pen, stone, number, rolled_in_climb(stone, progress))
   }
-}
-
-// A stone came loose as the crew left the row where its path begins.
-fn seconds_loose(stone: Stone, progress: F64) -> F64 {
-  max(progress - F64(stone.path[0].row), 0.0) / steps_per_second
 }
 
 // A line of stakes shows where the crew is heading, and swings round as soon as a turn is called.

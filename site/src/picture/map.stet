@@ -25,7 +25,7 @@ pub fn draw_survey(pen: Pen, survey: Survey) {
   draw_gullies(pen, survey.tracks, survey.ground, survey.ground, 1.0)
   draw_trail(pen, survey)
   for number, stone in survey.rockfall.stones {
-    rubble.draw_stone(pen, stone, number, rubble.long_after)
+    rubble.draw_stone(pen, stone, number, rubble.rows_to_roll(stone))
   }
 }
 

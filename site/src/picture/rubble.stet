@@ -1,5 +1,7 @@
 // Stones as they roll and where they lie. Each one replays the path that the rules gave it.
 import browser
+import ../rules/calendar { Day, storm_seconds }
+import ../rules/climb { steps_per_second }
 import ../rules/stones { Stone }
 import ./layout { Point, foot, point_of }
 import ./path { point_along, smoothed }
@@ -8,8 +10,21 @@ import ./pen { Pen, oval, polygon }
 // A stone that falls off the bottom goes this many rows further, into the river.
 const rows_to_river = 8.0
 
-// Every stone has landed after this many seconds.
-pub const long_after = 10.0
+// A storm loosens its stones once this share of it has passed.
+const loosening_share = 0.25
+
+// How many rows one of the crew's stones has rolled. It came loose as they left the row where its
+// path begins.
+pub fn rolled_in_climb(stone: Stone, progress: F64) -> F64 {
+  rows_rolled(stone, max(progress - F64(stone.path[0].row), 0.0) / steps_per_second)
+}
+
+// The same for a stone from this month's storm, which rolls twice as fast. It's none until the
+// stone comes loose.
+pub fn rolled_in_storm(stone: Stone, day: Day) -> F64? {
+  if day.storm <= loosening_share { return none }
+  rows_rolled(stone, (day.storm - loosening_share) * storm_seconds * 2.0)
+}
 
 // Each stone has its own pace, so that those from one hairpin string out as they fall.
 fn rows_rolled(stone: Stone, seconds: F64) -> F64 {
@@ -17,23 +32,20 @@ fn rows_rolled(stone: Stone, seconds: F64) -> F64 {
   min(pace * seconds * (9.0 + 13.0 * seconds), rows_to_roll(stone))
 }
 
-fn rows_to_roll(stone: Stone) -> F64 {
+pub fn rows_to_roll(stone: Stone) -> F64 {
   F64(stone.path.size - 1) + if stone.has_fallen { rows_to_river } else { 0.0 }
 }
 
-pub fn has_landed(stone: Stone, seconds: F64) -> Bool {
-  rows_rolled(stone, seconds) >= rows_to_roll(stone)
-}
+pub fn has_landed(stone: Stone, rolled: F64) -> Bool { rolled >= rows_to_roll(stone) }
 
 // `number` gives each stone a size and a place in its cell that stay the same from frame to frame.
-pub fn draw_stone(pen: Pen, stone: Stone, number: Int, seconds: F64) {
-  rolled = rows_rolled(stone, seconds)
+pub fn draw_stone(pen: Pen, stone: Stone, number: Int, rolled: F64) {
   scatter = min(rolled / 2.0, 1.0)
   at = place_after(stone, rolled)
     .moved(quirk(number, 0.618) * 10.0 * scatter, quirk(number, 0.755) * 3.0 * scatter)
   size = 2.9 + quirk(number, 0.414) * 1.4
   tilt = F64(number) + rolled
-  if not has_landed(stone, seconds) {
+  if not has_landed(stone, rolled) {
     oval(pen, at.moved(0.0, -7.0), size, 7.0, "#fff3dc70")
   } else if at.y > foot + 20.0 {
     oval(pen, at.moved(0.0, 1.5), size + 4.0, 2.6, "#ffffff80")

@@ -1,6 +1,6 @@
 // What's drawn over the mountain while the season plays out.
 import browser
-import ../rules/calendar { Day, storm_seconds }
+import ../rules/calendar { Day }
 import ../rules/grid
 import ../rules/hikers { Kind, Walk }
 import ../rules/survey { Survey }
@@ -9,7 +9,7 @@ import ./map { draw_gullies, draw_tracks, draw_trail, track_color }
 import ./path { point_along, smoothed }
 import ./pen { Pen, line, wash }
 import ./people { draw_person }
-import ./rubble { draw_stone, long_after }
+import ./rubble { draw_stone, rolled_in_storm, rows_to_roll }
 
 table shirt_of(kind: Kind) -> Str {
   :runner     => "#ff4f8b"
@@ -72,13 +72,12 @@ fn place_of(walk: Walk, steps: F64) -> Point {
   point_along(walk.path.map(spot => point_of(spot)), steps)
 }
 
-// The stones that this month's storm loosens roll fast, so that nearly all land before it's over.
 fn draw_stones(pen: Pen, day: Day, before: Survey, after: Survey) {
   for number, stone in after.rockfall.stones {
     if number < before.rockfall.dislodged() {
-      draw_stone(pen, stone, number, long_after)
-    } else if day.storm > 0.25 {
-      draw_stone(pen, stone, number, (day.storm - 0.25) * storm_seconds * 2.0)
+      draw_stone(pen, stone, number, rows_to_roll(stone))
+    } else if rolled_in_storm(stone, day) is some(rolled) {
+      draw_stone(pen, stone, number, rolled)
     }
   }
 }

@@ -9,6 +9,9 @@ import ./trail { Heading, Trail }
 
 pub const steps_per_second = 5.0
 
+// The crew rests at the top for as long as this many steps take, while the last stones land.
+pub const summit_rest = 14.0
+
 // On average, this many ordinary steps dislodge as many stones as one hairpin.
 const digs_per_hairpin = 28
 
