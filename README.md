@@ -13,7 +13,6 @@ It's written in Stet, whose pages are experimental. It has only been tried in Ch
 
 ## Questions for the owner
 
-- Should the game wait for the last stone to land? In about one game in thirty, a stone is still rolling when the season opens or a storm ends, and jumps down to where it's counted. The alternative is to speed up the longest falls.
 - Should a line that clips the sky count as a corner? It does, and hikers keep off it only because the sky is so rough, which is tested and not proved. The alternative is to leave such lines out, which would allow a proof.
 
 ## How it plays
@@ -23,6 +22,7 @@ These are the choices that SPEC.md left open.
 - The crew turns by itself at the mountain's edge. It turns at most once in a step, so a press that comes sooner, or where there's no room, waits its turn. Quick presses pile up, since each one is a hairpin.
 - However the help was opened and closed, the next Space starts the climb or carries on a paused game, and so does a Space after a click or tap on Sound. The press that closes the help does nothing else. Space presses Sound, How to play or the season's buttons only if they were reached with Tab, and never during the climb.
 - A hairpin dislodges from 3 stones in forest to 14 in scree, and ordinary digging dislodges a few. Two stones on one step bury it. A stone is counted where it will end up, even while it's still shown rolling.
+- Every stone is shown rolling the whole way, and lands before the season opens or its own storm ends. The game doesn't wait for it: a fall that would take too long goes faster.
 - A shortcut is a straight line from one step of the trail to a later one, up to 40 rows ahead, with the trail all on one side of it. Each hiker has their own weights for distance and for steepness, and a least saving that's worth leaving the trail for. Rough ground counts as further, and trampled ground as less rough.
 - Each month's storm deepens the ground that three or more hikers have crossed, to 90 cm at most. A gully of 30 cm sheds stones, and washes out the trail at its foot.
 - A step is still in use if it isn't buried or washed out, and more than half of September's hikers walked on it. The score is the share of such steps, and 55%, 65% and 80% each earn a star.

@@ -1,7 +1,8 @@
 // Stones as they roll and where they lie. Each one replays the path that the rules gave it.
 import browser
 import ../rules/calendar { Day, storm_seconds }
-import ../rules/climb { steps_per_second }
+import ../rules/climb { steps_per_second, summit_rest }
+import ../rules/grid { top_row }
 import ../rules/stones { Stone }
 import ./layout { Point, foot, point_of }
 import ./path { point_along, smoothed }
@@ -13,24 +14,35 @@ const rows_to_river = 8.0
 // A storm loosens its stones once this share of it has passed.
 const loosening_share = 0.25
 
+// A stone lands at least this many seconds before the summit's rest or its storm is over. That's
+// longer than the game lets a frame take, so it's always seen to land.
+const spare_seconds = 0.3
+
 // How many rows one of the crew's stones has rolled. It came loose as they left the row where its
 // path begins.
 pub fn rolled_in_climb(stone: Stone, progress: F64) -> F64 {
-  rows_rolled(stone, max(progress - F64(stone.path[0].row), 0.0) / steps_per_second)
+  row = F64(stone.path[0].row)
+  allowed = (F64(top_row) + summit_rest - row) / steps_per_second - spare_seconds
+  rows_rolled(stone, max(progress - row, 0.0) / steps_per_second, allowed)
 }
 
 // The same for a stone from this month's storm, which rolls twice as fast. It's none until the
 // stone comes loose.
 pub fn rolled_in_storm(stone: Stone, day: Day) -> F64? {
   if day.storm <= loosening_share { return none }
-  rows_rolled(stone, (day.storm - loosening_share) * storm_seconds * 2.0)
+  allowed = (1.0 - loosening_share) * storm_seconds - spare_seconds
+  rows_rolled(stone, (day.storm - loosening_share) * storm_seconds * 2.0, allowed * 2.0)
 }
 
-// Each stone has its own pace, so that those from one hairpin string out as they fall.
-fn rows_rolled(stone: Stone, seconds: F64) -> F64 {
-  pace = 1.1 + 0.8 * quirk(stone.path.sum(spot => Int(spot.column)), 0.618)
-  min(pace * seconds * (9.0 + 13.0 * seconds), rows_to_roll(stone))
+// Each stone has its own pace, so that those from one hairpin string out as they fall. If that
+// wouldn't land it within the seconds that are allowed, it goes just fast enough all the way.
+fn rows_rolled(stone: Stone, seconds: F64, allowed: F64) -> F64 {
+  own_pace = 1.1 + 0.8 * quirk(stone.path.sum(spot => Int(spot.column)), 0.618)
+  pace = max(own_pace, rows_to_roll(stone) / rows_at_unit_pace(allowed))
+  min(pace * rows_at_unit_pace(seconds), rows_to_roll(stone))
 }
+
+fn rows_at_unit_pace(seconds: F64) -> F64 { seconds * (9.0 + 13.0 * seconds) }
 
 pub fn rows_to_roll(stone: Stone) -> F64 {
   F64(stone.path.size - 1) + if stone.has_fallen { rows_to_river } else { 0.0 }

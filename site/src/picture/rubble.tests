@@ -80,3 +80,15 @@ test "a stone that rolls off the bottom is seen to land, from however high up" {
   expect rockfall.stones.all(stone => stone.has_fallen)
   check_replays(rockfall.stones)
 }
+
+test "short falls aren't hurried, and still string out" {
+  var rockfall = Rockfall(), rng = random.new(1)
+  for column in 20..30 {
+    rockfall.dislodge(even_slope(:crag), Spot { column, row: 50 }, edit rng)
+  }
+
+  // In their first second, the slowest stones go 15.4 rows and the fastest 33.
+  rolled = rockfall.stones.map(stone => rolled_in_climb(stone, 50.0 + steps_per_second))
+  expect rolled.all(rows => 15.4 <= rows <= 33.0)
+  expect rolled.any(rows => rows < 20.0) and rolled.any(rows => rows > 28.0)
+}
