@@ -1,7 +1,10 @@
 import ./effort { effort_of }
 import ./grid { Row, all_spots }
+import ./ground { Cover, Patch }
 import ./peaks { Peak }
 import ./rain
+import ./score { Fate, Score }
+import ./shortcuts { find_shortcuts }
 import ./slopes { season_on, zigzag }
 
 test "the same 25 hikers come in a month, whatever trail was built" {
@@ -100,6 +103,41 @@ test "whatever the turns, nobody and no stone leaves the mountain, and no walk c
   for stone in rockfall.stones {
     expect stone.path.all(spot => peaks.is_on_mountain(spot.column, spot.row))
   }
+}
+
+// A climb on which the sky is as easy to cross as this cover.
+fn climb_with_sky_of(cover: Cover, peak: Peak, presses: [Int]) -> Climb {
+  real = peak.ground()
+  ground = Ground(spot => if real.at(spot).cover == :sky {
+    Patch { ..real.at(spot), cover }
+  } else {
+    real.at(spot)
+  })
+
+  slopes.climbed(Climb(ground, peak.seed), presses)
+}
+
+fn touches_sky(ground: Ground, path: [Spot]) -> Bool {
+  path.any(spot => ground.at(spot).cover == :sky)
+}
+
+const presses_along_the_edge: List<Int> = [41, 68, 100, 138, 141]
+
+test "no hiker cuts a corner through the sky, however easy it is to cross" {
+  climb =
+    climb_with_sky_of(each(Cover.crag, Cover.meadow, Cover.sky), :shepherd, presses_along_the_edge)
+  real = Peak.shepherd.ground()
+  walks = Season(climb, Peak.shepherd.seed).months.flat_map(month => month.walks)
+  expect walks.count(walk => touches_sky(real, walk.path)) == 0
+  corners = find_shortcuts(climb.ground, climb.rockfall, climb.trail)
+  expect not corners.any(cut => touches_sky(real, cut.path))
+}
+
+test "a trail along the mountain's edge has the score that its other corners give it" {
+  season = season_on(:shepherd, presses_along_the_edge)
+  (score, rockfall) = (Score(season.trail, season.last_month()), season.last_month().rockfall)
+  expect score.percent() == 33 and Fate.all.map(fate => score.steps(fate)) == [53, 78, 12, 13]
+  expect (rockfall.dislodged(), rockfall.fallen) == (148, 1)
 }
 
 test "each month brings 4 runners, 10 day hikers, 7 backpackers and 4 strollers, all of them new" {
