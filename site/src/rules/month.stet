@@ -4,6 +4,7 @@ import ./effort { effort_of }
 import ./grid { Spot, is_unbroken_climb }
 import ./ground { Ground, Patch }
 import ./hikers { Hiker, Walk }
+import ./peaks { is_on_mountain }
 import ./rain
 import ./shortcuts { find_shortcuts }
 import ./stones { Rockfall }
@@ -34,6 +35,13 @@ pub spec fn Month.follows(self, ground: Ground, rockfall: Rockfall, trail: Trail
         and rain.is_one_storm_deeper(before.gully, after.gully, after.footfalls)
         and after.is_washed_out == (before.is_washed_out or rain.is_undermined(@ground, spot))
     }
+}
+
+// Whether every step of every walk is inside the mountain's outline.
+pub spec fn stays_on_mountain(walks: [Walk]) -> Bool {
+  every walk in walks {
+    every spot in walk.path { is_on_mountain(spot.column, spot.row) }
+  }
 }
 
 // How many of the hikers set foot on a spot.

@@ -4,7 +4,7 @@ import ./climb { Climb }
 import ./grid { Spot }
 import ./ground { Ground }
 import ./hikers { Hiker, Kind }
-import ./month { Month, pass_month }
+import ./month { Month, pass_month, stays_on_mountain }
 import ./stones { Rockfall }
 import ./trail { Trail }
 
@@ -12,6 +12,8 @@ pub const month_names: List<Text> = ["June", "July", "August", "September"]
 
 pub type Season { pub readonly trail: Trail, pub readonly months: List<Month> }
   claim @months.size == month_names.size
+  // No hiker ever steps off the mountain.
+  claim every month in @months { stays_on_mountain(month.walks) }
 
 // The same hikers come whatever trail was built, so that two tries can be compared.
 pub fn Season.new(climb: Climb, seed: u64) -> Season {
