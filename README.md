@@ -11,10 +11,6 @@ It's written in Stet, whose pages are experimental. It has only been tried in Ch
     stet prove          # proves the claims
     stet release        # writes the site to site/dist
 
-## Questions for the owner
-
-- Should a line that clips the sky count as a corner? It does, and hikers keep off it only because the sky is so rough, which is tested and not proved. The alternative is to leave such lines out, which would allow a proof.
-
 ## How it plays
 
 These are the choices that SPEC.md left open.
@@ -23,7 +19,7 @@ These are the choices that SPEC.md left open.
 - However the help was opened and closed, the next Space starts the climb or carries on a paused game, and so does a Space after a click or tap on Sound. The press that closes the help does nothing else. Space presses Sound, How to play or the season's buttons only if they were reached with Tab, and never during the climb.
 - A hairpin dislodges from 3 stones in forest to 14 in scree, and ordinary digging dislodges a few. Two stones on one step bury it. A stone is counted where it will end up, even while it's still shown rolling.
 - Every stone is shown rolling the whole way, and lands before the season opens or its own storm ends. The game doesn't wait for it: a fall that would take too long goes faster.
-- A shortcut is a straight line from one step of the trail to a later one, up to 40 rows ahead, with the trail all on one side of it. Each hiker has their own weights for distance and for steepness, and a least saving that's worth leaving the trail for. Rough ground counts as further, and trampled ground as less rough.
+- A shortcut is a straight line from one step of the trail to a later one, up to 40 rows ahead, with the trail all on one side of it. A line that touches the sky isn't a corner, so no hiker is offered it. Each hiker has their own weights for distance and for steepness, and a least saving that's worth leaving the trail for. Rough ground counts as further, and trampled ground as less rough.
 - Each month's storm deepens the ground that three or more hikers have crossed, to 90 cm at most. A gully of 30 cm sheds stones, and washes out the trail at its foot.
 - A step is still in use if it isn't buried or washed out, and more than half of September's hikers walked on it. The score is the share of such steps, and 55%, 65% and 80% each earn a star.
 - The report blames your own stones if they buried more steps than were lost in the season. Stones from a gully count against the shortcuts.
@@ -35,8 +31,9 @@ These are the choices that SPEC.md left open.
 These hold for every climb and season that site/src/rules can work out. They're claimed of what the page itself calls: `Climb.advance`, `Season.new` and `surveys_of`. What a month has to keep is `Month.follows`, and each month starts from what the crew or the month before it left. The proofs say nothing about a call that panics.
 
 - **A hiker leaves the trail only for a shortcut that costs less, by their own measure, than the stretch that it skips,** on the ground as it is that month. They walk the whole of it, keep to the trail everywhere else, and reach the summit without a jump (`is_fair`, `Hiker.walk`).
-  - They also cut every corner that's worth it to them, unless they're partway along another shortcut or take one as good from the same step. Every corner within 40 rows is found, as a straight line, and no other (`find_shortcuts`).
+  - They also cut every corner that's worth it to them, unless they're partway along another shortcut or take one as good from the same step. Every corner within 40 rows whose straight line stays on the mountain is found, and no other (`find_shortcuts`).
   - The measure adds up distance and steepness over each step. Sound trail is the smoothest ground, and rubble or a washout makes it rougher. On the open slope, trampling smooths the ground and a gully roughens it (effort.stet). Every hiker minds both distance and steepness. How much each of these counts is only tested.
+- **No hiker ever steps off the mountain.** Every step of every walk is inside its outline, however rough the sky or any other ground is made (`Season`).
 - **Stones never roll uphill.** Each move is to a neighboring spot in the row below, which is no higher on the ground as it was when the crew or the storm dislodged the stone (`goes_down`). A stone rolls at least a row if there's a way down. How far it goes, which way it picks, and whether it stops on the bottom row or falls off, are only tested.
 - **Every dislodged stone is counted once, as resting on the slope or fallen off the bottom.** Each pile holds just the stones that stopped there, and only a stone that reached the bottom row has fallen off (`Rockfall`, `Stone`). No later step or storm loses or moves a stone. None ever touches the sky, which is just what's outside the mountain's outline (`Peak.ground`).
 - The trail is unbroken and stays on the mountain, and the crew can always go on. It turns only for a press or at the edge, and a press is used up only by a hairpin. The ground is dug along the trail and nowhere else. A hairpin dislodges its ground's number of stones, and another step one at most (`Trail`, `Climb`).
@@ -49,7 +46,7 @@ These hold for every climb and season that site/src/rules can work out. They're 
 
 The proofs stop at the rules. That the page passes them the chosen mountain and the player's presses, and shows what they return, is only tested.
 
-Besides the parts named above, tests cover that no hiker steps into the sky or finds their whole walk costlier than the trail, and that a stone is replayed downward to where it's counted. They also cover that three stars can be won on every mountain, though none by never tapping or by turning at every step. Some tuning, such as a stone's starting speed and how hard the trail brakes it, has no test of its own, and shows only in those games' scores.
+Besides the parts named above, tests cover that no hiker finds their whole walk costlier than the trail, and that a stone is replayed downward, with no jump, and lands where it's counted in time. They also cover that three stars can be won on every mountain, though none by never tapping or by turning at every step. Some tuning, such as a stone's starting speed and how hard the trail brakes it, has no test of its own, and shows only in those games' scores.
 
 Page tests play whole games in Chromium. They try the mouse, touch, the keys, pausing, reloading, and windows from 320 by 240 pixels up. They read back the figures, and sample the colors of the trail, the stones and the gullies on the canvas.
 

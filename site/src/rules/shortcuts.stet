@@ -2,6 +2,7 @@
 import ./effort { Effort, effort_of }
 import ./grid { Row, Spot, is_unbroken_climb }
 import ./ground { Ground }
+import ./peaks { is_on_mountain }
 import ./stones { Rockfall }
 import ./trail { Trail }
 
@@ -11,13 +12,15 @@ const sight = 40
 // A straight scramble from one step of the trail to a later one, with the effort of each way there.
 pub data Shortcut { from: Int, to: Int, path: List<Spot>, scramble: Effort, by_trail: Effort }
 
-// Whether it leaves this trail at one step, and goes without a jump to where it next meets it.
+// Whether it leaves this trail at one step, and goes over the mountain without a jump to where it
+// next meets it.
 pub spec fn Shortcut.fits(self, trail: Trail) -> Bool {
   0 <= @from < @to < trail.steps.size
     and @path.size == @to - @from + 1
     and @path[0] == trail.steps[@from]
     and @path[@to - @from] == trail.steps[@to]
     and is_unbroken_climb(@path)
+    and (every spot in @path { is_on_mountain(spot.column, spot.row) })
     and every row in @from + 1..@to { @path[row - @from] != trail.steps[row] }
 }
 
@@ -33,13 +36,14 @@ pub spec fn is_true_to(
     and shortcut.by_trail == effort_of(ground, rockfall, trail.steps[shortcut.from..=shortcut.to])
 }
 
-// Whether the later step is at most 40 rows ahead, and the trail between the two keeps to one side
-// of the straight line.
+// Whether the later step is at most 40 rows ahead, the trail between the two keeps to one side of
+// the straight line, and that line doesn't touch the sky.
 spec fn is_corner_in_sight(trail: Trail, from: Int, to: Int) -> Bool {
   0 <= from
     and from + 2 <= to <= from + 40
     and to < trail.steps.size
     and keeps_to_one_side(trail, from, to)
+    and keeps_to_mountain(trail, from, to)
 }
 
 spec fn keeps_to_one_side(trail: Trail, from: Int, to: Int) -> Bool {
@@ -48,6 +52,14 @@ spec fn keeps_to_one_side(trail: Trail, from: Int, to: Int) -> Bool {
   (start, end) = (trail.steps[from], trail.steps[to])
   (every row in from + 1..to { trail.steps[row].column < column_on_line(start, end, row) })
     or (every row in from + 1..to { trail.steps[row].column > column_on_line(start, end, row) })
+}
+
+spec fn keeps_to_mountain(trail: Trail, from: Int, to: Int) -> Bool {
+  require 0 <= from < to < trail.steps.size
+
+  every row in from + 1..to {
+    is_on_mountain(column_on_line(trail.steps[from], trail.steps[to], row), row)
+  }
 }
 
 spec fn Shortcut.is_straight(self) -> Bool {
@@ -91,29 +103,36 @@ fn measure(ground: Ground, rockfall: Rockfall, trail: Trail, from: Int, to: Int)
   }
 
   path = line(trail.steps[from], trail.steps[to])
+  prove every spot in path { is_on_mountain(spot.column, spot.row) }
+  prove every row in from + 1..to { path[row - from] != trail.steps[row] }
+
   scramble = effort_of(ground, rockfall, path)
   by_trail = effort_of(ground, rockfall, trail.steps[from..=to])
   Shortcut { from, to, path, scramble, by_trail }
 }
 
-// A line cuts a corner if the trail keeps to one side of it all the way.
+// A line cuts a corner if it stays on the mountain, and the trail keeps to one side of it all the
+// way.
 fn cuts_corner(trail: Trail, from: Int, to: Int) -> Bool {
   proved require 0 <= from < to < trail.steps.size
-  claim result == keeps_to_one_side(trail, from, to)
+  claim result == (keeps_to_one_side(trail, from, to) and keeps_to_mountain(trail, from, to))
 
   var previous_gap = 0
   for row in from + 1..to {
     invariant (previous_gap == 0) == (row == from + 1)
     invariant every earlier in from + 1..row {
       on_line = column_on_line(trail.steps[from], trail.steps[to], earlier)
-      if previous_gap < 0 {
-        trail.steps[earlier].column < on_line
-      } else {
-        trail.steps[earlier].column > on_line
-      }
+      is_on_mountain(on_line, earlier)
+        and if previous_gap < 0 {
+          trail.steps[earlier].column < on_line
+        } else {
+          trail.steps[earlier].column > on_line
+        }
     }
 
-    gap = trail.steps[row].column - column_on_line(trail.steps[from], trail.steps[to], row)
+    column = column_on_line(trail.steps[from], trail.steps[to], row)
+    if not is_on_mountain(column, row) { return false }
+    gap = trail.steps[row].column - column
     if gap == 0 or gap * previous_gap < 0 { return false }
     previous_gap = gap
   }
