@@ -46,9 +46,9 @@ These hold for every climb and season that site/src/rules can work out. They're 
 
 The proofs stop at the rules. That the page passes them the chosen mountain and the player's presses, and shows what they return, is only tested.
 
-Besides the parts named above, tests cover that no hiker finds their whole walk costlier than the trail, and that a stone is replayed downward, with no jump, and lands where it's counted in time. They also cover that three stars can be won on every mountain, though none by never tapping or by turning at every step. Some tuning, such as a stone's starting speed and how hard the trail brakes it, has no test of its own, and shows only in those games' scores.
+Besides the parts named above, tests cover that no hiker finds their whole walk costlier than the trail or is drawn off the mountain, and that a stone is replayed downward, with no jump, and lands where it's counted in time. They also cover that three stars can be won on every mountain, though none by never tapping or by turning at every step. Some tuning, such as a stone's starting speed and how hard the trail brakes it, has no test of its own, and shows only in those games' scores.
 
-Page tests play whole games in Chromium. They try the mouse, touch, the keys, pausing, reloading, and windows from 320 by 240 pixels up. They read back the figures, and sample the colors of the trail, the stones and the gullies on the canvas.
+Page tests play whole games in Chromium. They try the mouse, touch, the keys, the help, pausing, reloading, and windows from 320 by 240 pixels up. They read back the figures, and sample the colors of the trail, the stones and the gullies on the canvas.
 
 The scenery, the moving figures and the rain were only checked by eye. The sounds are played in the tests, but nobody has listened to them.
 
