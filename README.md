@@ -2,7 +2,7 @@
 
 A one-button game about laying a trail up a mountain. Your crew digs steadily uphill, and each tap is a hairpin. Tight turns shake stones down onto the trail below, and wide ones tempt hikers to cut across. At the summit, a hundred hikers and four storms put your zigzag to the test, and you get before-and-after maps and a score.
 
-Tap the mountain or press Space to start, and again to turn. P pauses, S skips the season, R starts over and M turns the sound off. There are five mountains. Your best trail on each is kept in the browser as soon as the crew reaches the summit, and is dashed in for your next try.
+Tap the mountain or press Space to start, and again to turn. P pauses, S skips the season, R starts over, D digs a bend of the report again and M turns the sound off. There are five mountains. Your best trail on each is kept in the browser as soon as the crew reaches the summit, and is dashed in for your next try.
 
 It's written in Stet, whose pages are experimental. It has only been tried in Chromium, and needs Node 22.15 or later to build.
 
@@ -16,7 +16,7 @@ It's written in Stet, whose pages are experimental. It has only been tried in Ch
 These are the choices that SPEC.md left open.
 
 - The crew turns by itself at the mountain's edge. It turns at most once in a step, so a press that comes sooner, or where there's no room, waits its turn. Quick presses pile up, since each one is a hairpin.
-- However the help was opened and closed, the next Space starts the climb or carries on a paused game, and so does a Space after a click or tap on Sound. The press that closes the help does nothing else. Space presses Sound, How to play or the season's buttons only if they were reached with Tab, and never during the climb.
+- However the help was opened and closed, the next Space starts the climb or carries on a paused game, and so does a Space after a click or tap on Sound. The press that closes the help does nothing else. Space presses Sound, How to play, Rework best trail, the waiting crew's Keep the old trail or the season's buttons only if they were reached with Tab, and never during the climb.
 - A hairpin dislodges from 3 stones in forest to 14 in scree, and ordinary digging dislodges a few. Two stones on one step bury it. A stone is counted where it will end up, even while it's still shown rolling.
 - Every stone is shown rolling the whole way, and lands before the season opens or its own storm ends. The game doesn't wait for it: a fall that would take too long goes faster.
 - A shortcut is a straight line from one step of the trail to a later one, up to 40 rows ahead, with the trail all on one side of it. A line that touches the sky isn't a corner, so no hiker is offered it. Each hiker has their own weights for distance and for steepness, and a least saving that's worth leaving the trail for. Rough ground counts as further, and trampled ground as less rough.
@@ -25,6 +25,18 @@ These are the choices that SPEC.md left open.
 - The report blames your own stones if they buried more steps than were lost in the season. Stones from a gully count against the shortcuts.
 - In any window of at least 640 by 360, the report's maps are side by side, the same size and at least 200 pixels wide, and the score shows without scrolling. In no window do the zoom buttons lie over a map. The report's key names the hikers' tracks and the gullies as well as the trail's colors.
 - Nothing is left to luck: the same turns on the same mountain give the same score.
+
+### Reworking a trail
+
+- Every hairpin is a bend, including the crew's own turns at the edge, and they're numbered from 1 at the bottom. Each step that isn't in use after September is charged to one bend. "Nearest" goes by rows, and the lower bend wins a tie.
+  - A bypassed step goes to the nearest hairpin that was skipped by a September shortcut that also skipped the step. A shortcut doesn't skip the steps at its two ends.
+  - A buried step goes to the hairpin nearest to where its second stone came loose, whether the crew or a storm dislodged it.
+  - A washed-out step goes to the first hairpin in a higher row, or else to the last one.
+- The report shows one bend at a time, and opens on the costliest, or the lowest of those. The After map rings it and outlines its steps. Lower bend and Higher bend move by one, and a click or tap on the After map picks the hairpin that's closest on the picture. A drag or a pinch picks nothing.
+- Dig this bend again, or D, takes the crew back to the hairpin before the chosen one, or to the trailhead for bend 1. That hairpin stays made. The trail up to it is kept, with the stones from digging it at rest, and all that came later is gone. The old trail is dashed in, in place of the best one. The crew waits, facing out of the hairpin, for a tap or Space that doesn't turn it. Until the report, Start over and R go back to the waiting crew.
+- A reworked trail has exactly the stones, season and score of the same trail dug in one go, and is logged like any other. Its report compares its percentage with the old trail's.
+- There, and while the crew waits, Keep the old trail brings back the previous trail's report. That opens on its costliest bend, with no "New best", no comparison and no further step back. A best score that the reworked trail set is kept. On any report, Try again, R and Next mountain start afresh.
+- At the trailhead, Rework best trail opens the best trail's report, with no "New best". Its figures are worked out again from the saved line. If the score that was saved with it is lower than that, it's raised, and if it's higher, it's left. A line that no crew could have dug gets no such button.
 
 ## What's proved
 
