@@ -54,3 +54,7 @@ pub fn Trail.turns_at(self, row: Int) -> Bool {
 }
 
 pub fn Trail.hairpins(self) -> Int { @steps.count(step => @turns_at(step.row)) }
+
+pub fn Trail.hairpin_rows(self) -> List<Int> {
+  List.filled_by(@steps.size, row => row).filter(row => @turns_at(row))
+}
