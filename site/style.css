@@ -254,6 +254,12 @@ i.hiker { width: 12px; height: 12px; border-radius: 6px }
 .rating { display: flex; flex-wrap: wrap; align-items: center; gap: 4px 10px; margin-top: 8px; color: var(--faint) }
 .rating svg { width: 26px; height: 26px }
 
+.bend { display: grid; gap: 8px; padding: 10px; border-radius: var(--radius); background: var(--well); outline: none }
+.bend b { color: var(--cream) }
+
+/* There's room for the longest sentence, so that the buttons stay put from one bend to the next. */
+.bend p { min-height: 2lh; margin: 0 }
+
 .stars { display: inline-flex; gap: 2px; color: #ffffff50 }
 .stars .won { color: var(--gold); fill: var(--gold) }
 

@@ -1,5 +1,6 @@
 // The state of the game, and the clock that moves it along.
 import storage
+import ./rules/bends { Bend, bends_of, costliest }
 import ./rules/calendar { Day, day_at }
 import ./rules/climb { Climb, steps_per_second, summit_rest }
 import ./rules/grid { top_row }
@@ -13,7 +14,7 @@ import ./sound
 pub type Phase = ready | climbing | summit | season | report
 
 // The whole season is worked out at the summit, and then played back.
-pub data Outcome { season: Season, surveys: List<Survey> }
+pub data Outcome { season: Season, surveys: List<Survey>, bends: List<Bend> }
 
 pub fn Outcome.first(self) -> read Survey { @surveys[0] }
 
@@ -29,6 +30,9 @@ pub var progress = 0.0
 
 pub var outcome: Outcome? = none
 var season_seconds = 0.0
+
+// The position among the outcome's bends of the one that the report shows.
+pub var chosen_bend = 0
 
 live saved = storage.slot("logbook", Logbook())
 pub live logbook = @saved.value
@@ -104,9 +108,10 @@ fn dig(seconds: F64) {
 
 fn reach_summit() {
   season = Season(@climb, @peak.seed)
-  finished = Outcome { season, surveys: surveys_of(@climb, season) }
+  finished = Outcome { season, surveys: surveys_of(@climb, season), bends: bends_of(season.trail, season.last_month()) }
   log(finished.last())
   @outcome = finished
+  @chosen_bend = costliest(finished.bends)
   @phase = :summit
   sound.summit()
 }
@@ -126,6 +131,8 @@ pub fn end_season() {
   @is_paused = false
   if @outcome is some(outcome) { sound.verdict(stars_for(outcome.last().score.percent())) }
 }
+
+pub fn choose_bend(position: Int) { @chosen_bend = position }
 
 fn log(survey: Survey) {
   mountain = @peak

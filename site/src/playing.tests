@@ -64,6 +64,17 @@ pub fn play_to_season(tab: BrowserTab, presses: [Int]) {
   wait(200ms * (170 - (presses.last() else 1)))
 }
 
+// Plays a whole game on Larch Knob. The usual presses score 48%.
+pub fn open_report(presses: [Int] = [8, 16, 25]) -> BrowserTab {
+  tab = open_game()
+  play_to_season(tab, presses)
+  tab.click("Skip to the end")
+  tab
+}
+
+// What the report says of the chosen bend.
+pub fn bend_cost(tab: BrowserTab) -> Text { tab.texts(css(".bend p")).join("|") }
+
 pub fn fates(tab: BrowserTab) -> List<Text> {
   ["In use", "Bypassed", "Buried", "Washed out"].map(label => figure(tab, label))
 }

@@ -2,6 +2,7 @@
 import browser
 import icons { Icon }
 import extra/zoomable { Zoom, Zoomable }
+import ./bend { BendCost }
 import ./figures { Fates, Stars, StoneCount }
 import ./game { Outcome }
 import ./picture/map { draw_survey, gully_bank_color, gully_color, track_color }
@@ -62,6 +63,7 @@ pub view Report(outcome: Outcome) {
       if game.is_new_best { <span class="badge warning">"New best"</span> }
     </p>
   </div>
+  <BendCost bends={outcome.bends}/>
   <p class="lead">{advice(outcome)}</p>
   <div class="row">
     <button class="primary" on.click={game.choose(game.peak)}>

@@ -1,7 +1,7 @@
 import test_tabs { BrowserTab, css, in_row, role, wait }
 import ./playing {
-  clear_steps, color_at, expected_fate, expected_fates, fates, figure, open_game, play_to_season,
-  tread,
+  clear_steps, color_at, expected_fate, expected_fates, fates, figure, open_game, open_report,
+  play_to_season, tread,
 }
 import ./rules/grid { Spot }
 import ./rules/slopes { good_presses, season_on, zigzag }
@@ -105,13 +105,6 @@ test "zooming one map zooms the other" {
   wait(1s)
   expect tab.bounding_box(css("#before")).width.is_near(2.0 * whole, 1.0)
   expect tab.bounding_box(css("#after")).width.is_near(2.0 * whole, 1.0)
-}
-
-fn open_report() -> BrowserTab {
-  tab = open_game()
-  play_to_season(tab, [8, 16, 25])
-  tab.click("Skip to the end")
-  tab
 }
 
 test "on a phone or a laptop, the maps are big enough to read and no zoom button covers one" {

@@ -1,0 +1,28 @@
+// What one bend of the report's trail cost.
+import icons { Icon }
+import ./game
+import ./rules/bends { Bend }
+
+pub view BendCost(bends: [Bend]) {
+  live chosen = game.chosen_bend
+
+  <div class="bend" role="group" aria-label="Bends" tabindex="-1">
+    <p role="status">
+      <b>"Bend {@chosen + 1} of {bends.size}"</b>" cost {cost_of(bends[@chosen])}."
+    </p>
+    <div class="row">
+      <button disabled={@chosen == 0} on.click={game.choose_bend(@chosen - 1)}>
+        <Icon name={icons.arrow_down}/>"Lower bend"
+      </button>
+      <button disabled={@chosen == bends.size - 1} on.click={game.choose_bend(@chosen + 1)}>
+        <Icon name={icons.arrow_up}/>"Higher bend"
+      </button>
+    </div>
+  </div>
+}
+
+fn cost_of(bend: Bend) -> Text {
+  if bend.losses.is_empty() { return "no steps" }
+  total = bend.losses.size.with_noun("step", "steps")
+  "{total}: {bend.steps(:bypassed)} bypassed, {bend.steps(:buried)} buried, {bend.steps(:washed_out)} washed out"
+}
