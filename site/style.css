@@ -230,6 +230,8 @@ i.hiker { width: 12px; height: 12px; border-radius: 6px }
 /* A gully is nearly as dark as the page, so its sample has a rim of meadow. */
 .marks .gully { border-block: 1px solid; box-shadow: 0 0 0 1.5px #94b359 }
 
+.marks .outline { border: 2px solid }
+
 .maps {
   grid-area: stage;
   display: grid;

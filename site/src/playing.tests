@@ -30,16 +30,18 @@ pub fn steps_dug(tab: BrowserTab) -> Int {
   figure(tab, "Steps dug").cut(' ').0.to_int() else panic("the steps aren't a number")
 }
 
-// The color that a canvas has at a cell of the grid, or `nudge` units to the right of its middle.
+// The color that a canvas has at a cell of the grid, or `nudge` units to the right of its middle
+// and `drop` units below it.
 pub fn color_at(
   tab: BrowserTab,
   selector: Str,
   column: Int,
   row: Int,
   nudge: Int = 0,
+  drop: Int = 0,
 ) -> (Int, Int, Int) {
   scale = tab.bounding_box(css(selector)).width / 640.0
-  (x, y) = (F64(8 + 12 * column + nudge), F64(736 - 4 * row))
+  (x, y) = (F64(8 + 12 * column + nudge), F64(736 - 4 * row + drop))
   color = tab.color_at(css(selector), x * scale, y * scale)
   (color.r, color.g, color.b)
 }

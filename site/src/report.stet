@@ -5,9 +5,10 @@ import extra/zoomable { Zoom, Zoomable }
 import ./bend { BendCost }
 import ./figures { Fates, Stars, StoneCount }
 import ./game { Outcome }
-import ./picture/map { draw_survey, gully_bank_color, gully_color, track_color }
+import ./picture/map { bend_color, draw_survey, gully_bank_color, gully_color, track_color }
 import ./picture/mountain
-import ./picture/pen { pen_for, wash }
+import ./picture/pen { Pen, pen_for, wash }
+import ./rules/bends { Bend }
 import ./rules/hikers { Kind }
 import ./rules/score { Score, corners_cut, star_scores, stars_for, worst_harm }
 import ./rules/season { Season }
@@ -25,11 +26,19 @@ pub view Maps(outcome: Outcome) {
       survey={outcome.first()}
       zoom={edit @zoom}
     />
-    <Map id="after" title="After" when="the last storm" survey={outcome.last()} zoom={edit @zoom}/>
+    <Map id="after" title="After" when="the last storm" survey={outcome.last()} chosen={outcome.bends[game.chosen_bend]} zoom={edit @zoom}/>
   </div>
 }
 
-view Map(id: HtmlName, title: Str, when: Str, survey: Survey, edit zoom: Zoom) {
+view Map(id: HtmlName, title: Str, when: Str, survey: Survey, edit zoom: Zoom, chosen: Bend? = none) {
+  var pen: Pen? = none
+
+  task draw {
+    restart on @pen, survey, chosen
+
+    if @pen is some(pen) { draw_map(pen, survey, chosen) }
+  }
+
   <figure>
     <figcaption><b>{title}</b>" {when}"</figcaption>
     <Zoomable label="{title} map" zoom={edit @zoom} most={4.0}>
@@ -37,18 +46,17 @@ view Map(id: HtmlName, title: Str, when: Str, survey: Survey, edit zoom: Zoom) {
         id={id}
         role="img"
         aria-label="{title}: {survey.score.percent()}% of the trail is in use"
-        on.mount={draw_map(element, survey)}
+        on.mount={@pen = pen_for(element)}
       ></canvas>
     </Zoomable>
   </figure>
 }
 
 // A thin haze over the mountain makes the trail stand out.
-fn draw_map(canvas: HTMLCanvasElement, survey: Survey) {
-  pen = pen_for(canvas) else return
+fn draw_map(pen: Pen, survey: Survey, chosen: Bend?) {
   mountain.draw(pen, game.peak)
   wash(pen, 60.0, "#f4ead200", 160.0, "#f4ead240")
-  draw_survey(pen, survey)
+  draw_survey(pen, survey, chosen)
 }
 
 pub view Report(outcome: Outcome) {
@@ -90,6 +98,7 @@ view Marks() {
       ></i>
       "Gullies"
     </li>
+    <li><i class="outline" style.border-color={bend_color}></i>"Chosen bend"</li>
   </ul>
 }
 

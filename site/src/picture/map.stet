@@ -1,17 +1,20 @@
 // A survey, drawn over the mountain: the shortcuts, the gullies and what has become of the trail.
 import browser
+import ../rules/bends { Bend }
 import ../rules/ground { Ground }
 import ../rules/rain { real_gully }
 import ../rules/score { Fate }
 import ../rules/survey { Survey, Track }
+import ../rules/trail { Trail }
 import ./layout { Point, point_of }
 import ./path { draw_flag, draw_signpost, draw_tread, mark_step, smoothed }
-import ./pen { Pen, line, polygon }
+import ./pen { Pen, line, polygon, ring }
 import ./rubble
 
 pub const track_color: Literal = "#c98f3c"
 pub const gully_color: Literal = "#2e1a10"
 pub const gully_bank_color: Literal = "#6b3f1f"
+pub const bend_color: Literal = "#ff4df0"
 
 pub table color_of(fate: Fate) -> Str {
   :in_use     => path.tread_color
@@ -20,13 +23,22 @@ pub table color_of(fate: Fate) -> Str {
   :washed_out => "#35a7e8"
 }
 
-pub fn draw_survey(pen: Pen, survey: Survey) {
+pub fn draw_survey(pen: Pen, survey: Survey, chosen: Bend?) {
   draw_tracks(pen, survey.tracks)
   draw_gullies(pen, survey.tracks, survey.ground, survey.ground, 1.0)
+  if chosen is some(bend) { draw_bend(pen, survey.trail, bend) }
   draw_trail(pen, survey)
   for number, stone in survey.rockfall.stones {
     rubble.draw_stone(pen, stone, number, rubble.rows_to_roll(stone))
   }
+}
+
+// Rings a hairpin and outlines its steps. This goes under the trail, so it hides none of its colors.
+fn draw_bend(pen: Pen, trail: Trail, bend: Bend) {
+  points = trail.steps.map(step => point_of(step))
+  ring(pen, points[bend.row], 22.0, "#16241f", 9.0)
+  ring(pen, points[bend.row], 22.0, bend_color, 5.0)
+  for loss in bend.losses { mark_step(pen, points, loss.row, bend_color, thickness: 15.0) }
 }
 
 // The more hikers have taken a shortcut, the plainer it is.

@@ -45,6 +45,14 @@ pub fn disc(pen: Pen, center: Point, radius: F64, color: Str) {
   oval(pen, center, radius, radius, color)
 }
 
+pub fn ring(pen: Pen, center: Point, radius: F64, color: Str, thickness: F64) {
+  pen.begin_path()
+  pen.arc(center.x, center.y, radius, 0, tau)
+  pen.stroke_style = color
+  pen.line_width = thickness
+  pen.stroke()
+}
+
 // Fills the whole picture with a blend from one color at `top` to another at `bottom`.
 pub fn wash(pen: Pen, top: F64, top_color: Str, bottom: F64, bottom_color: Str) {
   blend = pen.create_linear_gradient(0, top, 0, bottom)
