@@ -1,11 +1,14 @@
 // The end of a game: the maps from before and after the season, and the score.
 import browser
 import icons { Icon }
+import page
+import extra/gestures { Pointers }
 import extra/zoomable { Zoom, Zoomable }
 import ./bend { BendCost }
 import ./figures { Fates, Stars, StoneCount }
 import ./game { Outcome }
-import ./picture/map { bend_color, draw_survey, gully_bank_color, gully_color, track_color }
+import ./picture/layout { Point }
+import ./picture/map { bend_color, closest_bend, draw_survey, gully_bank_color, gully_color, track_color }
 import ./picture/mountain
 import ./picture/pen { Pen, pen_for, wash }
 import ./rules/bends { Bend }
@@ -26,12 +29,13 @@ pub view Maps(outcome: Outcome) {
       survey={outcome.first()}
       zoom={edit @zoom}
     />
-    <Map id="after" title="After" when="the last storm" survey={outcome.last()} chosen={outcome.bends[game.chosen_bend]} zoom={edit @zoom}/>
+    <Map id="after" title="After" when="the last storm" survey={outcome.last()} chosen={outcome.bends[game.chosen_bend]} on.tap={game.choose_bend(closest_bend(outcome.season.trail, outcome.bends, value))} zoom={edit @zoom}/>
   </div>
 }
 
-view Map(id: HtmlName, title: Str, when: Str, survey: Survey, edit zoom: Zoom, chosen: Bend? = none) {
+view Map(id: HtmlName, title: Str, when: Str, survey: Survey, edit zoom: Zoom, chosen: Bend? = none, on.tap: Point) {
   var pen: Pen? = none
+  var pointers = Pointers()
 
   task draw {
     restart on @pen, survey, chosen
@@ -39,7 +43,19 @@ view Map(id: HtmlName, title: Str, when: Str, survey: Survey, edit zoom: Zoom, c
     if @pen is some(pen) { draw_map(pen, survey, chosen) }
   }
 
-  <figure>
+  fn lift(event: PointerEvent) {
+    if not @pointers.lift(in_window(event)) { return }
+    box = page.rect("#{id}") else return
+    scale = layout.width / box.width
+    on.tap(Point { x: (event.client_x - box.x) * scale, y: (event.client_y - box.y) * scale })
+  }
+
+  // The zoomable frame takes the pointer once it's down, so the canvas hears only the press.
+  <figure
+    on.pointermove={_ = @pointers.move(in_window(event))}
+    on.pointerup={lift(event)}
+    on.pointercancel={@pointers.cancel(event)}
+  >
     <figcaption><b>{title}</b>" {when}"</figcaption>
     <Zoomable label="{title} map" zoom={edit @zoom} most={4.0}>
       <canvas
@@ -47,9 +63,15 @@ view Map(id: HtmlName, title: Str, when: Str, survey: Survey, edit zoom: Zoom, c
         role="img"
         aria-label="{title}: {survey.score.percent()}% of the trail is in use"
         on.mount={@pen = pen_for(element)}
+        on.pointerdown={if event.button == 0 { @pointers.press(in_window(event)) }}
       ></canvas>
     </Zoomable>
   </figure>
+}
+
+// A press and its moves are heard by different elements, so both are measured from the window.
+fn in_window(event: PointerEvent) -> PointerEvent {
+  PointerEvent { ..event, x: event.client_x, y: event.client_y }
 }
 
 // A thin haze over the mountain makes the trail stand out.

@@ -22,6 +22,8 @@ pub fn Point.toward(self, other: Point, share: F64) -> Point {
   @moved((other.x - @x) * share, (other.y - @y) * share)
 }
 
+pub fn Point.distance_to(self, other: Point) -> F64 { (other.x - @x).hypot(other.y - @y) }
+
 pub fn point_of(spot: Spot) -> Point {
   Point {
     x: width / 2.0 + F64(spot.column - middle_column) * column_width,

@@ -41,6 +41,17 @@ fn draw_bend(pen: Pen, trail: Trail, bend: Bend) {
   for loss in bend.losses { mark_step(pen, points, loss.row, bend_color, thickness: 15.0) }
 }
 
+// Returns the position of the bend whose hairpin is drawn closest to a point of the picture.
+pub fn closest_bend(trail: Trail, bends: [Bend], point: Point) -> Int {
+  distances = bends.map(bend => point_of(trail.steps[bend.row]).distance_to(point))
+  var closest = 0
+  for position, distance in distances {
+    if distance < distances[closest] { closest = position }
+  }
+
+  closest
+}
+
 // The more hikers have taken a shortcut, the plainer it is.
 pub fn draw_tracks(pen: Pen, tracks: [Track]) {
   for track in tracks {
