@@ -117,6 +117,30 @@ pub fn Climb.advance(edit self) {
   @ground.dig(@trail.end())
 }
 
+// Digs an earlier trail again from the trailhead, as far as this row. Every stone then falls as it
+// did the first time, and so does any that's dug out afterward.
+pub fn Climb.along(take ground: Ground, seed: u64, trail: Trail, last_row: Int) -> Climb {
+  proved require ground.is_untouched()
+  require 1 <= last_row < trail.steps.size
+
+  var climb = Climb(ground, seed)
+  for row in 1..last_row {
+    if trail.turns_at(row) { climb.call_turn() }
+    climb.advance()
+  }
+
+  climb
+}
+
+// Takes the crew back to the hairpin before the one at this position, or else to the trailhead. The
+// step out of it is dug too, since that's what makes it a hairpin.
+pub fn Climb.before_bend(take ground: Ground, seed: u64, trail: Trail, position: Int) -> Climb {
+  proved require ground.is_untouched()
+
+  row = if position == 0 { 0 } else { trail.hairpin_rows()[position - 1] }
+  Climb.along(ground, seed, trail, row + 1)
+}
+
 fn stones_dug(cover: Cover, is_hairpin: Bool, edit rng: Rng) -> Int {
   if is_hairpin { return cover.looseness }
   if rng.below(digs_per_hairpin) < cover.looseness { 1 } else { 0 }
