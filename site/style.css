@@ -85,7 +85,7 @@ canvas {
   aspect-ratio: 4 / 5;
 }
 
-.stage[data-phase="ready"] canvas { cursor: pointer }
+.stage:is([data-phase="ready"], [data-phase="waiting"]) canvas { cursor: pointer }
 .stage[data-phase="climbing"] canvas { cursor: pointer; touch-action: none }
 
 .caption, .curtain span {

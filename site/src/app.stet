@@ -18,7 +18,7 @@ view Page() {
   task show_mountain {
     restart on game.phase
 
-    if game.phase is :ready | :climbing | :report { Window.scroll_to("game") }
+    if game.phase is :ready | :waiting | :climbing | :report { Window.scroll_to("game") }
   }
 
   <main id="game" class="game dark" on.keydown={keys.hear(event)}>
@@ -35,7 +35,7 @@ view Page() {
 view Panel() {
   if game.phase == :ready {
     <Trailhead/>
-  } else if game.phase is :climbing | :summit {
+  } else if game.phase is :waiting | :climbing | :summit {
     <Worksite/>
   } else if game.outcome is some(outcome) {
     if game.day is some(day) {

@@ -18,6 +18,7 @@ pub view BendCost(bends: [Bend]) {
         <Icon name={icons.arrow_up}/>"Higher bend"
       </button>
     </div>
+    <button on.click={game.dig_again()}><Icon name={icons.pickaxe}/>"Dig this bend again"</button>
   </div>
 }
 

@@ -11,7 +11,8 @@ import ./rules/season { Season }
 import ./rules/survey { Survey, surveys_of }
 import ./sound
 
-pub type Phase = ready | climbing | summit | season | report
+// The crew is `ready` at the foot of a fresh mountain, and `waiting` to dig part of a trail again.
+pub type Phase = ready | waiting | climbing | summit | season | report
 
 // The whole season is worked out at the summit, and then played back.
 pub data Outcome { season: Season, surveys: List<Survey>, bends: List<Bend> }
@@ -19,6 +20,9 @@ pub data Outcome { season: Season, surveys: List<Survey>, bends: List<Bend> }
 pub fn Outcome.first(self) -> read Survey { @surveys[0] }
 
 pub fn Outcome.last(self) -> read Survey { @surveys[@surveys.size - 1] }
+
+// The trail that's being dug again, and as much of its climb as was kept.
+pub data Rework { previous: Outcome, kept: Climb }
 
 pub var peak = Peak.larch
 pub var phase = Phase.ready
@@ -30,6 +34,9 @@ pub var progress = 0.0
 
 pub var outcome: Outcome? = none
 var season_seconds = 0.0
+
+// This lasts from the waiting crew through the new trail's report.
+pub var rework: Rework? = none
 
 // The position among the outcome's bends of the one that the report shows.
 pub var chosen_bend = 0
@@ -56,16 +63,38 @@ fn new_climb(chosen: Peak) -> Climb { Climb(chosen.ground(), chosen.seed) }
 // Goes back to the foot of a mountain.
 pub fn choose(chosen: Peak) {
   @peak = chosen
-  @phase = :ready
+  @rework = none
+  station_crew(:ready, new_climb(chosen))
+}
+
+pub fn dig_again() {
+  if @phase != :report { return }
+  previous = @outcome else return
+  kept = Climb.before_bend(@peak.ground(), @peak.seed, previous.season.trail, @chosen_bend)
+  @rework = Rework { previous, kept }
+  station_crew(:waiting, kept)
+}
+
+pub fn start_over() {
+  if @phase != :report and @rework is some(rework) {
+    station_crew(:waiting, rework.kept)
+  } else {
+    choose(@peak)
+  }
+}
+
+// The crew stands a step short of the trail's end, so the way that it will set off is already dug.
+fn station_crew(idle: Phase, start: Climb) {
+  @phase = idle
   @is_paused = false
-  @climb = new_climb(chosen)
-  @progress = 0.0
+  @climb = start
+  @progress = F64(start.trail.end().row - 1)
   @outcome = none
   @season_seconds = 0.0
 }
 
 pub fn start() {
-  if @phase != :ready { return }
+  if @phase is not :ready | :waiting { return }
   @phase = :climbing
   sound.start()
 }
@@ -138,7 +167,7 @@ fn log(survey: Survey) {
   mountain = @peak
   entry = Entry {
     percent: survey.score.percent(),
-    columns: survey.trail.steps.map(step => step.column),
+    columns: survey.trail.columns(),
   }
 
   has_climbed_before = @logbook.best(mountain) is not none

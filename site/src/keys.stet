@@ -3,13 +3,14 @@ import widgets/shortcuts { Command }
 import ./game
 import ./sound
 
-pub type Action = press | pause | skip | start_over | mute
+pub type Action = press | pause | skip | start_over | dig_again | mute
 
 pub const listed: List<Command<Action>> = [
   Command { id: :press, label: "Start, turn or carry on", keys: "space" },
   Command { id: :pause, label: "Pause or carry on", keys: "p" },
   Command { id: :skip, label: "Skip the season", keys: "s" },
   Command { id: :start_over, label: "Start over", keys: "r" },
+  Command { id: :dig_again, label: "Dig the chosen bend again", keys: "d" },
   Command { id: :mute, label: "Sound on or off", keys: "m" },
 ]
 
@@ -24,11 +25,12 @@ pub fn hear(event: KeyEvent) {
   if event.repeat { return }
   match action {
     :press | :pause if game.is_paused => game.resume()
-    :press if game.phase == :ready => game.start()
+    :press if game.phase is :ready | :waiting => game.start()
     :press => game.turn()
     :pause => game.pause()
     :skip => game.end_season()
-    :start_over => game.choose(game.peak)
+    :start_over => game.start_over()
+    :dig_again => game.dig_again()
     :mute => sound.toggle()
   }
 }

@@ -14,9 +14,7 @@ pub view Trailhead() {
   <p class="lead">
     "Your crew digs steadily uphill, and each tap is a hairpin. Then a summer of hikers and rain decides how much of your trail survives."
   </p>
-  <button class="primary big" on.click={game.start()}>
-    <Icon name={icons.pickaxe}/>"Start digging"
-  </button>
+  <StartButton/>
   <fieldset class="peaks">
     <legend>"Mountain"</legend>
     for peak in Peak.all {
@@ -42,22 +40,28 @@ pub view Worksite() {
     if game.phase == :summit { "Summit!" } else { {game.peak.title} }
   </h2>
   <progress aria-label="Height climbed" max={top_row} value={@climbed}></progress>
-  <button
-    class="primary big"
-    disabled={game.phase == :summit or game.is_paused}
-    on.click={game.turn()}
-  >
-    <Icon name={icons.arrow_left_right}/>"Turn"
-  </button>
+  if game.phase == :waiting {
+    <StartButton/>
+  } else {
+    <button
+      class="primary big"
+      disabled={game.phase == :summit or game.is_paused}
+      on.click={game.turn()}
+    >
+      <Icon name={icons.arrow_left_right}/>"Turn"
+    </button>
+  }
   <dl class="figures">
     <div><dt>"Steps dug"</dt><dd>"{@climbed + 1} of {top_row + 1}"</dd></div>
     <div><dt>"Hairpins"</dt><dd>{game.climb.trail.hairpins()}</dd></div>
   </dl>
   <StoneCount rockfall={game.climb.rockfall}/>
-  <div class="row">
-    <PauseButton/>
-    <button on.click={game.choose(game.peak)}><Icon name={icons.rotate_ccw}/>"Start over"</button>
-  </div>
+  if game.phase != :waiting {
+    <div class="row">
+      <PauseButton/>
+      <button on.click={game.start_over()}><Icon name={icons.rotate_ccw}/>"Start over"</button>
+    </div>
+  }
   <FieldGuide/>
 }
 
@@ -92,6 +96,12 @@ pub view Summer(outcome: Outcome, day: Day) {
     <button on.click={game.end_season()}><Icon name={icons.fast_forward}/>"Skip to the end"</button>
   </div>
   <Crowd/>
+}
+
+view StartButton() {
+  <button class="primary big" on.click={game.start()}>
+    <Icon name={icons.pickaxe}/>"Start digging"
+  </button>
 }
 
 view PauseButton() {

@@ -48,6 +48,14 @@ pub fn color_at(
 
 pub const tread = (255, 240, 200)
 
+// A stone may lie anywhere across its cell.
+pub fn shows_stone(tab: BrowserTab, spot: Spot) -> Bool {
+  any nudge in -2..=2 {
+    color_at(tab, canvas, spot.column, spot.row, nudge: 2 * nudge) is (221, 162, 124)
+      | (189, 116, 80)
+  }
+}
+
 // Starts the climb, and turns the crew at each of these rows.
 pub fn play(tab: BrowserTab, presses: [Int]) {
   tab.click("Start digging")

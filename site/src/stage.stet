@@ -7,6 +7,7 @@ import ./picture/mountain
 import ./picture/path { draw_old_line }
 import ./picture/pen { Pen, pen_for }
 import ./picture/summer { draw_day }
+import ./rules/grid { Column }
 import ./rules/season { month_names }
 
 pub view Stage() {
@@ -27,7 +28,7 @@ pub view Stage() {
       on.mount={@pen = pen_for(element)}
       on.pointerdown={if event.button == 0 { game.turn() }}
     ></canvas>
-    if game.phase == :ready { <p class="caption">"Tap the mountain to start"</p> }
+    if game.phase is :ready | :waiting { <p class="caption">"Tap the mountain to start"</p> }
     if game.phase == :climbing and game.climb.trail.hairpins() == 0 {
       <p class="caption">"Tap or press Space to turn"</p>
     }
@@ -52,18 +53,23 @@ fn draw_frame(pen: Pen) {
     draw_day(pen, day, walks, outcome.surveys[day.month], outcome.surveys[day.month + 1])
   } else {
     // At the summit, the best trail may already be this one, which would give the score away.
-    if game.phase != :summit and game.logbook.best(game.peak) is some(best) {
-      draw_old_line(pen, best.columns)
-    }
-
-    draw_climb(pen, game.climb, game.progress)
+    if game.phase != :summit and dashed_line() is some(columns) { draw_old_line(pen, columns) }
+    kept_stones = game.rework?.kept.rockfall.dislodged() else 0
+    draw_climb(pen, game.climb, game.progress, kept_stones)
   }
 }
 
+fn dashed_line() -> List<Column>? {
+  if game.rework is some(rework) { return rework.previous.season.trail.columns() }
+  game.logbook.best(game.peak)?.columns
+}
+
 fn description() -> Text {
-  if game.phase is :ready | :climbing {
-    return "{game.peak.title}, with the crew heading {game.climb.next_heading().name}"
+  heading = match game.phase {
+    :waiting => game.climb.trail.heading()
+    :ready | :climbing => game.climb.next_heading()
+    else => return "{game.peak.title}, with the finished trail"
   }
 
-  "{game.peak.title}, with the finished trail"
+  "{game.peak.title}, with the crew heading {heading.name}"
 }

@@ -1,5 +1,7 @@
 import test_tabs { BrowserTab, css, wait }
-import ./playing { canvas, color_at, dig_to, fates, figure, open_game, play, play_to_season, tread }
+import ./playing {
+  canvas, color_at, dig_to, fates, figure, open_game, play, play_to_season, shows_stone, tread,
+}
 import ./rules/climb { Climb }
 import ./rules/grid { Spot }
 import ./rules/peaks { Peak }
@@ -40,14 +42,6 @@ test "the stones that are counted and drawn are those that the turns dug out" {
   }
 
   expect not shows_stone(tab, Spot { column: 2, row: 2 })
-}
-
-// A stone may lie anywhere across its cell.
-fn shows_stone(tab: BrowserTab, spot: Spot) -> Bool {
-  any nudge in -2..=2 {
-    color_at(tab, canvas, spot.column, spot.row, nudge: 2 * nudge) is (221, 162, 124)
-      | (189, 116, 80)
-  }
 }
 
 fn colors_across(tab: BrowserTab, spot: Spot) -> List<Int> {

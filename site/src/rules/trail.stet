@@ -1,5 +1,5 @@
 // The path that the crew has dug so far.
-import ./grid { Spot, rows }
+import ./grid { Column, Spot, rows }
 import ./peaks { is_on_mountain, middle_column }
 
 pub table Heading | shift: Int {
@@ -25,6 +25,8 @@ pub fn Trail.new() -> Trail {
 }
 
 pub fn Trail.end(self) -> Spot { @steps[@steps.size - 1] }
+
+pub fn Trail.columns(self) -> List<Column> { @steps.map(step => step.column) }
 
 pub spec fn Trail.has(self, spot: Spot) -> Bool {
   spot.row < @steps.size and @steps[spot.row] == spot

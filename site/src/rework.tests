@@ -1,0 +1,127 @@
+// Digging part of a trail again, in the page.
+import test_tabs { BrowserTab, css, role, wait }
+import ./playing {
+  bend_cost, canvas, color_at, dig_to, fates, figure, open_game, open_report, play_to_season,
+  shows_stone, steps_dug, tread,
+}
+import ./rules/slopes { season_on }
+
+with test_tabs
+
+// The crew's row, and the counts of hairpins, stones dislodged and stones fallen off.
+fn worksite(tab: BrowserTab) -> List<Text> {
+  ["{steps_dug(tab) - 1}"]
+    + ["Hairpins", "Dislodged", "Fallen off"].map(label => figure(tab, label))
+}
+
+fn is_waiting_at_row_25(tab: BrowserTab) -> Bool {
+  tab.is_visible("Start digging")
+    and tab.is_visible(role(:img, "Larch Knob, with the crew heading left"))
+    and worksite(tab) == ["25", "3", "16", "0"]
+}
+
+fn turn_at(tab: BrowserTab, row: Int) {
+  dig_to(tab, row)
+  wait(100ms)
+  tab.press("space")
+}
+
+fn dig_to_season(tab: BrowserTab) { wait(200ms * (172 - steps_dug(tab))) }
+
+fn finish(tab: BrowserTab) {
+  dig_to_season(tab)
+  tab.press("s")
+}
+
+// The report's score, its counts of steps, and the stones that were dislodged and fell off.
+fn results(tab: BrowserTab) -> List<Text> {
+  tab.texts(css(".verdict b")) + fates(tab) + [figure(tab, "Dislodged"), figure(tab, "Fallen off")]
+}
+
+const improved: List<Text> = ["62%", "97", "43", "3", "13", "121", "1"]
+
+test "a bend that's dug again gives the figures of the same trail dug in one go" {
+  set_time_limit(3m)
+  tab = open_report()
+  tab.press("d")
+  expect is_waiting_at_row_25(tab)
+  wait(10s)
+  expect is_waiting_at_row_25(tab)
+  tab.press("space")
+  turn_at(tab, 45)
+  finish(tab)
+  expect results(tab) == improved and tab.is_visible("New best")
+  expect results(open_report(presses: [8, 16, 25, 45])) == improved
+}
+
+test "a click, a touch, Space and the button each start the waiting crew without turning it" {
+  set_time_limit(2m)
+  tab = open_report()
+  tab.click("Dig this bend again")
+  for way in ["click", "touch", "space", "button"] {
+    match way {
+      "click" => tab.click(css(canvas))
+      "touch" => tab.tap(css(canvas))
+      "space" => tab.press("space")
+      else => tab.click("Start digging")
+    }
+
+    wait(2s)
+    expect steps_dug(tab) > 30 and figure(tab, "Hairpins") == "3"
+    tab.click("Start over")
+    expect is_waiting_at_row_25(tab)
+  }
+}
+
+test "R goes back to the waiting crew until the report, and starts afresh from there" {
+  set_time_limit(3m)
+  tab = open_report()
+  tab.press("d")
+  for (delay, caption) in [(27s, "The trail is open!"), (31s, "June")] {
+    tab.press("space")
+    wait(delay)
+    expect tab.is_visible(caption)
+    tab.press("d")
+    expect tab.is_visible(caption)
+    tab.press("r")
+    expect is_waiting_at_row_25(tab)
+  }
+
+  // Neither a pause nor the presses that were waiting outlast it.
+  for key in ["space", "space", "space", "p", "r", "r", "space"] { tab.press(key) }
+  finish(tab)
+  expect results(tab) == ["48%", "75", "68", "5", "8", "103", "0"]
+  tab.press("r")
+  expect tab.count(css(".peaks label")) == 5
+}
+
+// A dash and its gap are nearly as long as a step, so it takes many steps to be sure of meeting
+// one.
+fn is_dashed(tab: BrowserTab, presses: [Int]) -> Bool {
+  season_on(:larch, presses).trail.steps[33..53]
+    .any(step => color_at(tab, canvas, step.column, step.row).2 > 220)
+}
+
+test "the waiting crew has the kept trail, its stones at rest, and the old trail dashed in" {
+  set_time_limit(3m)
+  season = season_on(:larch, [8, 16, 25])
+  stones = season.last_month().rockfall.stones
+
+  // The best trail is the one with no taps.
+  tab = open_report(presses: [])
+  tab.press("r")
+  expect is_dashed(tab, []) and not is_dashed(tab, [8, 16, 25])
+  play_to_season(tab, [8, 16, 25])
+  tab.press("s")
+  tab.press("d")
+  expect is_dashed(tab, [8, 16, 25]) and not is_dashed(tab, [])
+  expect color_at(tab, canvas, 30, 20) == tread and color_at(tab, canvas, 20, 40) != tread
+  expect not stones[16..].any(stone => stone.end().row > 40 and shows_stone(tab, stone.end()))
+
+  // The last of the kept stones came from the hairpin itself, and mustn't roll a second time.
+  expect stones[15].path[0].row == 25 and stones[15].end().row < 22
+  expect shows_stone(tab, stones[15].end())
+  tab.press("space")
+  wait(200ms)
+  expect shows_stone(tab, stones[15].end())
+}
