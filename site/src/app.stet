@@ -16,7 +16,7 @@ claim never uses Random except [sound.rattle]
 view Page() {
   // On a small screen, the button that moved the game on may have been far below the mountain.
   task show_mountain {
-    restart on game.phase
+    restart on game.phase, game.rework is none
 
     if game.phase is :ready | :waiting | :climbing | :report { Window.scroll_to("game") }
   }
@@ -41,7 +41,7 @@ view Panel() {
     if game.day is some(day) {
       <Summer outcome={outcome} day={day}/>
     } else {
-      <Report outcome={outcome}/>
+      <Report key={game.rework is none} outcome={outcome}/>
     }
   }
 }

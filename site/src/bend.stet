@@ -1,4 +1,4 @@
-// What one bend of the report's trail cost.
+// What one bend of the report's trail cost, and the buttons for reworking it.
 import icons { Icon }
 import ./game
 import ./rules/bends { Bend }
@@ -20,6 +20,10 @@ pub view BendCost(bends: [Bend]) {
     </div>
     <button on.click={game.dig_again()}><Icon name={icons.pickaxe}/>"Dig this bend again"</button>
   </div>
+}
+
+pub view KeepOldTrail() {
+  <button on.click={game.keep_old_trail()}><Icon name={icons.undo_2}/>"Keep the old trail"</button>
 }
 
 fn cost_of(bend: Bend) -> Text {

@@ -83,6 +83,20 @@ pub fn start_over() {
   }
 }
 
+pub fn keep_old_trail() {
+  previous = @rework?.previous else return
+  reopen(previous)
+}
+
+// Goes straight to the report of a trail that was finished earlier.
+fn reopen(earlier: Outcome) {
+  @phase = :report
+  @outcome = earlier
+  @chosen_bend = costliest(earlier.bends)
+  @is_new_best = false
+  @rework = none
+}
+
 // The crew stands a step short of the trail's end, so the way that it will set off is already dug.
 fn station_crew(idle: Phase, start: Climb) {
   @phase = idle

@@ -1,5 +1,6 @@
 // What's beside the mountain, or below it on a phone.
 import icons { Icon }
+import ./bend { KeepOldTrail }
 import ./figures { Fates, Stars, StoneCount }
 import ./game { Outcome }
 import ./keys
@@ -56,7 +57,9 @@ pub view Worksite() {
     <div><dt>"Hairpins"</dt><dd>{game.climb.trail.hairpins()}</dd></div>
   </dl>
   <StoneCount rockfall={game.climb.rockfall}/>
-  if game.phase != :waiting {
+  if game.phase == :waiting {
+    <Buttons label="Old trail"><KeepOldTrail/></Buttons>
+  } else {
     <div class="row">
       <PauseButton/>
       <button on.click={game.start_over()}><Icon name={icons.rotate_ccw}/>"Start over"</button>
@@ -85,17 +88,24 @@ pub view Summer(outcome: Outcome, day: Day) {
   </ol>
   <Fates score={@survey.score}/>
   <StoneCount rockfall={@survey.rockfall}/>
+  <Buttons label="Playback">
+    <PauseButton/>
+    <button on.click={game.end_season()}><Icon name={icons.fast_forward}/>"Skip to the end"</button>
+  </Buttons>
+  <Crowd/>
+}
+
+// A row of buttons that take Space only if they were reached with Tab.
+view Buttons(label: Str, children: view()) {
   <div
     class="row"
     role="group"
-    aria-label="Playback"
+    aria-label={label}
     on.keydown={keys.leave_space_to_buttons(event)}
     on.mousedown={keys.keep_focus_off_buttons(event)}
   >
-    <PauseButton/>
-    <button on.click={game.end_season()}><Icon name={icons.fast_forward}/>"Skip to the end"</button>
+    children()
   </div>
-  <Crowd/>
 }
 
 view StartButton() {

@@ -4,7 +4,7 @@ import icons { Icon }
 import page
 import extra/gestures { Pointers }
 import extra/zoomable { Zoom, Zoomable }
-import ./bend { BendCost }
+import ./bend { BendCost, KeepOldTrail }
 import ./figures { Fates, Stars, StoneCount }
 import ./game { Outcome }
 import ./picture/layout { Point }
@@ -90,10 +90,14 @@ pub view Report(outcome: Outcome) {
     </h2>
     <p class="rating">
       <Stars count={stars_for(@score.percent())}/><span>{next_star(@score)}</span>
+      if game.rework is some(rework) {
+        <span class="badge">{comparison(@score, rework.previous.last().score)}</span>
+      }
       if game.is_new_best { <span class="badge warning">"New best"</span> }
     </p>
   </div>
   <BendCost bends={outcome.bends}/>
+  if game.rework is not none { <KeepOldTrail/> }
   <p class="lead">{advice(outcome)}</p>
   <div class="row">
     <button class="primary" on.click={game.choose(game.peak)}>
@@ -141,6 +145,12 @@ view Cutters(season: Season) {
 fn next_star(score: Score) -> Text {
   goal = star_scores.first_where(least => least > score.percent()) else return "A master's trail"
   "Next star at {goal}%"
+}
+
+fn comparison(score: Score, previous: Score) -> Text {
+  if score.percent() == previous.percent() { return "Same as before" }
+  direction = if score.percent() > previous.percent() { "Up" } else { "Down" }
+  "{direction} from {previous.percent()}%"
 }
 
 fn advice(outcome: Outcome) -> Str {

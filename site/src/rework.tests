@@ -38,6 +38,9 @@ fn results(tab: BrowserTab) -> List<Text> {
   tab.texts(css(".verdict b")) + fates(tab) + [figure(tab, "Dislodged"), figure(tab, "Fallen off")]
 }
 
+fn news(tab: BrowserTab) -> List<Text> { tab.texts(css(".verdict .badge")) }
+
+const first_results: List<Text> = ["48%", "75", "68", "5", "8", "103", "0"]
 const improved: List<Text> = ["62%", "97", "43", "3", "13", "121", "1"]
 
 test "a bend that's dug again gives the figures of the same trail dug in one go" {
@@ -50,7 +53,7 @@ test "a bend that's dug again gives the figures of the same trail dug in one go"
   tab.press("space")
   turn_at(tab, 45)
   finish(tab)
-  expect results(tab) == improved and tab.is_visible("New best")
+  expect results(tab) == improved and news(tab) == ["Up from 48%", "New best"]
   expect results(open_report(presses: [8, 16, 25, 45])) == improved
 }
 
@@ -90,7 +93,7 @@ test "R goes back to the waiting crew until the report, and starts afresh from t
   // Neither a pause nor the presses that were waiting outlast it.
   for key in ["space", "space", "space", "p", "r", "r", "space"] { tab.press(key) }
   finish(tab)
-  expect results(tab) == ["48%", "75", "68", "5", "8", "103", "0"]
+  expect results(tab) == first_results and news(tab) == ["Same as before"]
   tab.press("r")
   expect tab.count(css(".peaks label")) == 5
 }
@@ -124,4 +127,81 @@ test "the waiting crew has the kept trail, its stones at rest, and the old trail
   tab.press("space")
   wait(200ms)
   expect shows_stone(tab, stones[15].end())
+}
+
+fn listed_best(tab: BrowserTab) -> Text { tab.texts(css(".peaks label"))[0] }
+
+test "a worse trail can be given up for the old one, with its report and maps" {
+  set_time_limit(3m)
+  tab = open_report()
+  expect not tab.is_visible("Keep the old trail")
+  tab.press("d")
+  tab.press("space")
+  turn_at(tab, 30)
+  dig_to(tab, 60)
+  tab.press("r")
+  expect is_waiting_at_row_25(tab)
+  tab.press("space")
+  turn_at(tab, 38)
+  finish(tab)
+  expect results(tab)[0] == "39%" and figure(tab, "Dislodged") == "132"
+  expect news(tab) == ["Down from 48%"] and color_at(tab, "#before", 12, 68) != tread
+
+  tab.click("Keep the old trail")
+  expect results(tab) == first_results and news(tab).is_empty()
+  expect not tab.is_visible("Keep the old trail") and bend_cost(tab).starts_with("Bend 4 of 8")
+  expect color_at(tab, "#before", 12, 68) == tread
+  expect color_at(tab, "#after", 12, 68) == (111, 127, 92)
+  tab.click("Try again")
+  expect listed_best(tab) == "Larch Knob 48%"
+}
+
+test "a reworked trail can be reworked in turn, from the edge or from the trailhead" {
+  set_time_limit(3m)
+  tab = open_report(presses: [])
+  tab.click("Higher bend")
+  tab.click("Dig this bend again")
+  expect worksite(tab) == ["25", "1", "13", "1"]
+  expect tab.is_visible(role(:img, "Larch Knob, with the crew heading left"))
+  tab.press("space")
+  finish(tab)
+  expect results(tab)[0] == "51%" and figure(tab, "Dislodged") == "109"
+  expect news(tab) == ["Same as before"] and bend_cost(tab).starts_with("Bend 1 of 6")
+
+  tab.click("Dig this bend again")
+  expect worksite(tab) == ["0", "0", "0", "0"]
+  tab.press_in("Keep the old trail", "space")
+  expect results(tab)[0] == "51%" and not tab.is_visible("Keep the old trail")
+}
+
+test "going back keeps a best score that the reworked trail set, and doesn't claim it" {
+  set_time_limit(3m)
+  tab = open_report()
+  tab.press("d")
+  tab.press("space")
+  turn_at(tab, 45)
+  if each(true, false) {
+    finish(tab)
+  } else {
+    dig_to_season(tab)
+    tab.press("r")
+  }
+
+  tab.click("Keep the old trail")
+  expect results(tab) == first_results and news(tab).is_empty()
+  tab.reload()
+  expect listed_best(tab) == "Larch Knob 62%"
+}
+
+test "Try again and Next mountain leave the rework behind" {
+  set_time_limit(3m)
+  tab = open_report()
+  tab.press("d")
+  tab.press("space")
+  finish(tab)
+  tab.click(each("Try again", "Next mountain"))
+  tab.press("space")
+  expect worksite(tab) == ["0", "0", "0", "0"]
+  tab.press("r")
+  expect tab.count(css(".peaks label")) == 5 and not tab.is_visible("Keep the old trail")
 }
