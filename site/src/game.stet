@@ -9,6 +9,7 @@ import ./rules/peaks { Peak }
 import ./rules/score { stars_for }
 import ./rules/season { Season }
 import ./rules/survey { Survey, surveys_of }
+import ./rules/trail { Trail }
 import ./sound
 
 // The crew is `ready` at the foot of a fresh mountain, and `waiting` to dig part of a trail again.
@@ -43,6 +44,9 @@ pub var chosen_bend = 0
 
 live saved = storage.slot("logbook", Logbook())
 pub live logbook = @saved.value
+
+// This is none if the saved line is one that no crew could have dug.
+pub live best_trail: Trail? = if @logbook.best(@peak) is some(best) { Trail.with_columns(best.columns) } else { none }
 
 // Whether the trail that was finished last has beaten an earlier score.
 pub var is_new_best = false
@@ -86,6 +90,14 @@ pub fn start_over() {
 pub fn keep_old_trail() {
   previous = @rework?.previous else return
   reopen(previous)
+}
+
+// Only the line is trusted. It's logged again, in case it was saved with too low a score.
+pub fn rework_best() {
+  trail = @best_trail else return
+  best = outcome_of(Climb.along(@peak.ground(), @peak.seed, trail, top_row))
+  log(best.last())
+  reopen(best)
 }
 
 // Goes straight to the report of a trail that was finished earlier.
@@ -150,13 +162,21 @@ fn dig(seconds: F64) {
 }
 
 fn reach_summit() {
-  season = Season(@climb, @peak.seed)
-  finished = Outcome { season, surveys: surveys_of(@climb, season), bends: bends_of(season.trail, season.last_month()) }
+  finished = outcome_of(@climb)
   log(finished.last())
   @outcome = finished
   @chosen_bend = costliest(finished.bends)
   @phase = :summit
   sound.summit()
+}
+
+fn outcome_of(finished: Climb) -> Outcome {
+  season = Season(finished, @peak.seed)
+  Outcome {
+    season,
+    surveys: surveys_of(finished, season),
+    bends: bends_of(season.trail, season.last_month()),
+  }
 }
 
 fn watch(seconds: F64) {

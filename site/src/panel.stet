@@ -31,6 +31,11 @@ pub view Trailhead() {
   if game.logbook.best(game.peak) is not none {
     <p class="lead">"The dashed line is your best trail here."</p>
   }
+  if game.best_trail is not none {
+    <Buttons label="Best trail">
+      <button on.click={game.rework_best()}><Icon name={icons.route}/>"Rework best trail"</button>
+    </Buttons>
+  }
   <FieldGuide/>
 }
 

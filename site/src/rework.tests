@@ -205,3 +205,66 @@ test "Try again and Next mountain leave the rework behind" {
   tab.press("r")
   expect tab.count(css(".peaks label")) == 5 and not tab.is_visible("Keep the old trail")
 }
+
+test "after a reload, the best trail's report opens at once, and can be reworked" {
+  set_time_limit(3m)
+  tab = open_report()
+  tab.press("d")
+  tab.press("space")
+  turn_at(tab, 45)
+  finish(tab)
+  if each(true, false) { tab.reload() } else { tab.press("r") }
+  tab.click(css("label", showing: "Marmot Ridge"))
+  expect not tab.is_visible("Rework best trail")
+  tab.click(css("label", showing: "Larch Knob"))
+  tab.click("Rework best trail")
+  expect results(tab) == improved and news(tab).is_empty()
+  expect not tab.is_visible("Keep the old trail")
+
+  // Without the tap at row 45, it's the first trail again.
+  tab.press("d")
+  expect is_waiting_at_row_25(tab)
+  tab.press("space")
+  finish(tab)
+  expect results(tab) == first_results and news(tab) == ["Down from 62%"]
+}
+
+// The line with taps at rows 8, 16, 25 and 45.
+fn improved_line() -> List<Int> {
+  season_on(:larch, [8, 16, 25, 45]).trail.steps.map(step => Int(step.column))
+}
+
+// A game whose logbook was written before trails could be reworked.
+fn open_saved(percent: Int, columns: [Int]) -> BrowserTab {
+  line = columns.map(column => "{column}").join(",")
+  tab = open_game()
+  tab.store(
+    :local,
+    "logbook",
+    `{"entries":{"larch":{"percent":` + "{percent}" + `,"columns":[` + line + `]}}}`,
+  )
+  tab.reload()
+  tab
+}
+
+test "a trail that's already saved opens with its true figures, and its best isn't lowered" {
+  set_time_limit(2m)
+  (saved, best) = each((62, "62%"), (90, "90%"), (10, "62%"))
+  tab = open_saved(saved, improved_line())
+  tab.press_in("Rework best trail", "space")
+  expect results(tab) == improved and news(tab).is_empty()
+  expect not tab.is_visible("Keep the old trail")
+  tab.press("r")
+  expect listed_best(tab) == "Larch Knob {best}"
+}
+
+test "a saved line that jumps can't be reworked, and a fresh climb plays as usual" {
+  set_time_limit(2m)
+  var columns = improved_line()
+  columns[70] = columns[69] + 5
+  tab = open_saved(62, columns)
+  expect listed_best(tab) == "Larch Knob 62%" and not tab.is_visible("Rework best trail")
+  play_to_season(tab, [8, 16, 25])
+  tab.press("s")
+  expect results(tab) == first_results
+}

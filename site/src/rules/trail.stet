@@ -24,6 +24,23 @@ pub fn Trail.new() -> Trail {
   }
 }
 
+// Returns the finished trail that has this column in each row, or none if no crew could have dug
+// it.
+pub fn Trail.with_columns(columns: [Column]) -> Trail? {
+  var trail = Trail()
+  if columns.size != rows or columns[..2] != trail.columns() { return none }
+  for row in 2..rows {
+    heading = if columns[row] > columns[row - 1] { Heading.right } else { Heading.left }
+    if columns[row] != columns[row - 1] + heading.shift or not trail.has_room(heading) {
+      return none
+    }
+
+    trail.extend(heading)
+  }
+
+  trail
+}
+
 pub fn Trail.end(self) -> Spot { @steps[@steps.size - 1] }
 
 pub fn Trail.columns(self) -> List<Column> { @steps.map(step => step.column) }
