@@ -18,6 +18,10 @@ pub view Help(on.close) {
       <b>"Score."</b>
       " A step is still in use if it isn't buried or washed out, and most of September's hikers walked on it."
     </p>
+    <p>
+      <b>"Rework."</b>
+      " The report shows what each bend cost. Pick one and dig it again: the trail below it is kept, and you can go back to the old trail if the new one is worse."
+    </p>
     <shortcuts.Sheet commands={keys.listed}/>
     <button class="primary" on.click={on.close()}>"Got it"</button>
   </dialog.Dialog>
