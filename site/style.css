@@ -256,11 +256,18 @@ i.hiker { width: 12px; height: 12px; border-radius: 6px }
 .rating { display: flex; flex-wrap: wrap; align-items: center; gap: 4px 10px; margin-top: 8px; color: var(--faint) }
 .rating svg { width: 26px; height: 26px }
 
-.bend { display: grid; gap: 8px; padding: 10px; border-radius: var(--radius); background: var(--well); outline: none }
+.bend { container-type: inline-size; display: grid; gap: 8px; padding: 10px; border-radius: var(--radius); background: var(--well); outline: none }
 .bend b { color: var(--cream) }
 
 /* There's room for the longest sentence, so that the buttons stay put from one bend to the next. */
 .bend p { min-height: 2lh; margin: 0 }
+
+@container (width < 290px) {
+  .bend p { min-height: 3lh; font-size: 0.875rem; line-height: 1.3 }
+  .bend .row { gap: 4px }
+  .bend .row button { padding-inline: 0; font-size: 0.8rem }
+  .bend .row svg { display: none }
+}
 
 .stars { display: inline-flex; gap: 2px; color: #ffffff50 }
 .stars .won { color: var(--gold); fill: var(--gold) }
@@ -274,6 +281,16 @@ i.hiker { width: 12px; height: 12px; border-radius: 6px }
   .maps figcaption { font-size: 0.75rem }
   .maps figcaption b { font-size: 1.05rem }
   .maps .zoomable-buttons { position: static; justify-content: end; margin-top: 6px }
+}
+
+/* In a low window, the score leaves room for the chosen bend and its buttons. */
+@media (height < 480px) {
+  .panel:has(.verdict) { gap: 8px }
+  .verdict h2 { font-size: 0.875rem }
+  .verdict h2 b { font-size: 2.6rem }
+  .rating { gap: 2px 6px; margin-top: 4px; font-size: 0.8rem }
+  .rating svg { width: 18px; height: 18px }
+  .bend { gap: 4px; padding: 6px }
 }
 
 /* With no room beside the panel, the mountain goes above it, and still has to fit the window. */

@@ -138,7 +138,12 @@ fn check_report(tab: BrowserTab, width: Int, height: Int) {
   expect not buttons.any(button => others.any(box => box.overlaps(button)))
 
   if width >= 640 and height >= 360 {
-    for box in [before, after, tab.bounding_box(css(".verdict b"))] {
+    for box in [
+      before,
+      after,
+      tab.bounding_box(css(".verdict b")),
+      tab.bounding_box(css(".bend")),
+    ] {
       expect box.y >= 0.0 and box.y + box.height <= F64(height)
     }
   }

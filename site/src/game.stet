@@ -46,7 +46,11 @@ live saved = storage.slot("logbook", Logbook())
 pub live logbook = @saved.value
 
 // This is none if the saved line is one that no crew could have dug.
-pub live best_trail: Trail? = if @logbook.best(@peak) is some(best) { Trail.with_columns(best.columns) } else { none }
+pub live best_trail: Trail? = if @logbook.best(@peak) is some(best) {
+  Trail.with_columns(best.columns)
+} else {
+  none
+}
 
 // Whether the trail that was finished last has beaten an earlier score.
 pub var is_new_best = false
@@ -199,10 +203,7 @@ pub fn choose_bend(position: Int) { @chosen_bend = position }
 
 fn log(survey: Survey) {
   mountain = @peak
-  entry = Entry {
-    percent: survey.score.percent(),
-    columns: survey.trail.columns(),
-  }
+  entry = Entry { percent: survey.score.percent(), columns: survey.trail.columns() }
 
   has_climbed_before = @logbook.best(mountain) is not none
   @is_new_best = @saved.change(it => it.offer(mountain, entry)) and has_climbed_before

@@ -240,3 +240,10 @@ test "a button that the mouse or a finger has touched doesn't take the next Spac
     }
   })
 }
+
+test "the help explains reworking, and lists its key" {
+  tab = open_game()
+  tab.click(role(:button, "How to play"))
+  expect tab.has_text(role(:dialog), "Pick one and dig it again")
+  expect tab.has_text(role(:dialog), "Dig the chosen bend again")
+}

@@ -8,7 +8,9 @@ import ./bend { BendCost, KeepOldTrail }
 import ./figures { Fates, Stars, StoneCount }
 import ./game { Outcome }
 import ./picture/layout { Point }
-import ./picture/map { bend_color, closest_bend, draw_survey, gully_bank_color, gully_color, track_color }
+import ./picture/map {
+  bend_color, closest_bend, draw_survey, gully_bank_color, gully_color, track_color,
+}
 import ./picture/mountain
 import ./picture/pen { Pen, pen_for, wash }
 import ./rules/bends { Bend }
@@ -29,11 +31,27 @@ pub view Maps(outcome: Outcome) {
       survey={outcome.first()}
       zoom={edit @zoom}
     />
-    <Map id="after" title="After" when="the last storm" survey={outcome.last()} chosen={outcome.bends[game.chosen_bend]} on.tap={game.choose_bend(closest_bend(outcome.season.trail, outcome.bends, value))} zoom={edit @zoom}/>
+    <Map
+      id="after"
+      title="After"
+      when="the last storm"
+      survey={outcome.last()}
+      chosen={outcome.bends[game.chosen_bend]}
+      on.tap={game.choose_bend(closest_bend(outcome.season.trail, outcome.bends, value))}
+      zoom={edit @zoom}
+    />
   </div>
 }
 
-view Map(id: HtmlName, title: Str, when: Str, survey: Survey, edit zoom: Zoom, chosen: Bend? = none, on.tap: Point) {
+view Map(
+  id: HtmlName,
+  title: Str,
+  when: Str,
+  survey: Survey,
+  edit zoom: Zoom,
+  chosen: Bend? = none,
+  on.tap: Point,
+) {
   var pen: Pen? = none
   var pointers = Pointers()
 

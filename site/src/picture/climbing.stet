@@ -31,7 +31,8 @@ pub fn draw_climb(pen: Pen, climb: Climb, progress: F64, kept_stones: Int) {
 // A step isn't shown as buried while a stone is still on its way there.
 fn draw_rockfall(pen: Pen, climb: Climb, points: [Point], progress: F64, kept_stones: Int) {
   stones = climb.rockfall.stones
-  rolling = stones[kept_stones..].filter(stone => not has_landed(stone, rolled_in_climb(stone, progress)))
+  rolling =
+    stones[kept_stones..].filter(stone => not has_landed(stone, rolled_in_climb(stone, progress)))
   for step in climb.trail.steps {
     if is_buried(climb.rockfall, step) and not rolling.any(stone => stone.end() == step) {
       mark_step(pen, points, step.row, path.buried_color)
@@ -39,7 +40,12 @@ fn draw_rockfall(pen: Pen, climb: Climb, points: [Point], progress: F64, kept_st
   }
 
   for number, stone in stones {
-    rolled = if number < kept_stones { rows_to_roll(stone) } else { rolled_in_climb(stone, progress) }
+    rolled = if number < kept_stones {
+      rows_to_roll(stone)
+    } else {
+      rolled_in_climb(stone, progress)
+    }
+
     draw_stone(pen, stone, number, rolled)
   }
 }

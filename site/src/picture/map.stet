@@ -33,12 +33,15 @@ pub fn draw_survey(pen: Pen, survey: Survey, chosen: Bend?) {
   }
 }
 
-// Rings a hairpin and outlines its steps. This goes under the trail, so it hides none of its colors.
+// Rings a hairpin and outlines its steps. This goes under the trail, so it hides none of its
+// colors.
 fn draw_bend(pen: Pen, trail: Trail, bend: Bend) {
   points = trail.steps.map(step => point_of(step))
   ring(pen, points[bend.row], 22.0, "#16241f", 9.0)
   ring(pen, points[bend.row], 22.0, bend_color, 5.0)
-  for loss in bend.losses { mark_step(pen, points, loss.row, bend_color, thickness: 15.0) }
+  for loss in bend.losses {
+    mark_step(pen, points, loss.row, bend_color, thickness: 15.0)
+  }
 }
 
 // Returns the position of the bend whose hairpin is drawn closest to a point of the picture.
