@@ -49,7 +49,7 @@ view Map(
   when: Str,
   survey: Survey,
   edit zoom: Zoom,
-  chosen: Bend? = none,
+  chosen: read Bend? = none,
   on.tap: Point,
 ) {
   var pen: Pen? = none
@@ -93,7 +93,7 @@ fn in_window(event: PointerEvent) -> PointerEvent {
 }
 
 // A thin haze over the mountain makes the trail stand out.
-fn draw_map(pen: Pen, survey: Survey, chosen: Bend?) {
+fn draw_map(pen: Pen, survey: Survey, chosen: read Bend?) {
   mountain.draw(pen, game.peak)
   wash(pen, 60.0, "#f4ead200", 160.0, "#f4ead240")
   draw_survey(pen, survey, chosen)

@@ -23,7 +23,7 @@ pub table color_of(fate: Fate) -> Str {
   :washed_out => "#35a7e8"
 }
 
-pub fn draw_survey(pen: Pen, survey: Survey, chosen: Bend?) {
+pub fn draw_survey(pen: Pen, survey: Survey, chosen: read Bend?) {
   draw_tracks(pen, survey.tracks)
   draw_gullies(pen, survey.tracks, survey.ground, survey.ground, 1.0)
   if chosen is some(bend) { draw_bend(pen, survey.trail, bend) }

@@ -22,6 +22,8 @@ pub type Climb {
   // The crew turns at most once in a step, so a press that comes too soon waits here.
   pub readonly turns_owed: Int,
   rng: Rng,
+  // The untouched mountain and the seed that the climb began with.
+  origin: ProofOnly<(Ground, u64)>,
 }
   claim @turns_owed >= 0
   // Every stone that the crew has dislodged went downhill, and stayed on the mountain.
@@ -34,15 +36,61 @@ pub type Climb {
       is_trail: @trail.has(spot),
     }
   }
+  // The ground and the stones depend on where the trail went, and not on how it came to be dug.
+  claim in_one_go(@origin.0, @origin.1, @trail.steps) == some((@ground, @rockfall, @rng))
+
+// What's left by digging these steps one after another, on an untouched mountain.
+spec fn in_one_go(untouched: Ground, seed: u64, steps: [Spot]) -> (Ground, Rockfall, Rng)? {
+  last = steps.size - 1
+  if last < 1 { return none }
+  if last == 1 {
+    return (dug(dug(untouched, steps[0]), steps[1]), Rockfall(), random.new(seed))
+  }
+
+  (ground, rockfall, rng) = try in_one_go(untouched, seed, steps[..last])
+  is_hairpin = steps[last - 2].column == steps[last].column
+  after = try shaken(rockfall, ground, steps[last - 1], is_hairpin, rng)
+  (dug(ground, steps[last]), after.0, after.1)
+}
+
+fn dug(take ground: Ground, step: Spot) -> Ground {
+  ground.dig(step)
+  ground
+}
+
+fn shaken(
+  take rockfall: Rockfall,
+  ground: Ground,
+  here: Spot,
+  is_hairpin: Bool,
+  take rng: Rng,
+) -> (Rockfall, Rng)? {
+  shake_loose(edit rockfall, ground, here, is_hairpin, edit rng)
+  (rockfall, rng)
+}
+
+pub spec fn Climb.began_on(self, untouched: Ground, seed: u64) -> Bool {
+  @origin == (untouched, seed)
+}
+
+// However two crews came to dig the same trail, in one go or with any amount of reworking, they
+// leave the same ground and the same stones.
+pub proof fn only_the_trail_matters(one: Climb, other: Climb, untouched: Ground, seed: u64) {
+  require one.began_on(untouched, seed), other.began_on(untouched, seed), one.trail == other.trail
+
+  claim one.ground == other.ground and one.rockfall == other.rockfall
+}
 
 pub fn Climb.new(take ground: Ground, seed: u64) -> Climb {
   proved require ground.is_untouched()
   claim result.ground.is_same_mountain(old ground)
+  claim result.began_on(old ground, seed) and result.trail == Trail()
   claim result.rockfall.stones.is_empty() and result.turns_owed == 0
 
+  origin: ProofOnly<(Ground, u64)> = proof_only((ground, seed))
   trail = Trail()
   for step in trail.steps { ground.dig(step) }
-  Climb { ground, trail, rockfall: Rockfall(), turns_owed: 0, rng: random.new(seed) }
+  Climb { ground, trail, rockfall: Rockfall(), turns_owed: 0, rng: random.new(seed), origin }
 }
 
 pub fn Climb.call_turn(edit self) {
@@ -91,7 +139,7 @@ pub fn Climb.advance(edit self) {
 
   // What's been dug stays dug, and digging doesn't reshape the mountain.
   claim @trail.steps[..old @trail.steps.size] == old @trail.steps
-  claim @ground.is_same_mountain(old @ground)
+  claim @ground.is_same_mountain(old @ground) and @origin == old @origin
 
   // No stone is lost or moved. New ones start where the crew stood: all that are loose there at a
   // hairpin, and otherwise one at most.
@@ -109,10 +157,7 @@ pub fn Climb.advance(edit self) {
   is_hairpin = heading != @trail.heading()
   if is_hairpin and @turns_owed > 0 { @turns_owed -= 1 }
 
-  here = @trail.end()
-  stones = stones_dug(@ground.at(here).cover, is_hairpin, edit @rng)
-  for _ in 0..stones { @rockfall.dislodge(@ground, here, edit @rng) }
-
+  shake_loose(edit @rockfall, @ground, @trail.end(), is_hairpin, edit @rng)
   @trail.extend(heading)
   @ground.dig(@trail.end())
 }
@@ -122,6 +167,8 @@ pub fn Climb.advance(edit self) {
 pub fn Climb.along(take ground: Ground, seed: u64, trail: Trail, last_row: Int) -> Climb {
   proved require ground.is_untouched()
   require 1 <= last_row < trail.steps.size
+  claim result.began_on(old ground, seed)
+  claim result.trail.steps == trail.steps[..=last_row] and result.turns_owed == 0
 
   var climb = Climb(ground, seed)
   for row in 1..last_row {
@@ -136,9 +183,30 @@ pub fn Climb.along(take ground: Ground, seed: u64, trail: Trail, last_row: Int) 
 // step out of it is dug too, since that's what makes it a hairpin.
 pub fn Climb.before_bend(take ground: Ground, seed: u64, trail: Trail, position: Int) -> Climb {
   proved require ground.is_untouched()
+  claim result.began_on(old ground, seed) and result.turns_owed == 0
+
+  // It has the old trail up to a step past where the crew waits, with just the earlier hairpins.
+  spec waits_at = result.trail.steps.size - 2
+  claim result.trail.steps == trail.steps[..waits_at + 2]
+  claim if position == 0 {
+    waits_at == 0
+  } else {
+    waits_at == trail.hairpin_rows()[position - 1] and result.trail.turns_at(waits_at)
+  }
 
   row = if position == 0 { 0 } else { trail.hairpin_rows()[position - 1] }
   Climb.along(ground, seed, trail, row + 1)
+}
+
+fn shake_loose(
+  edit rockfall: Rockfall,
+  ground: Ground,
+  here: Spot,
+  is_hairpin: Bool,
+  edit rng: Rng,
+) {
+  stones = stones_dug(ground.at(here).cover, is_hairpin, edit rng)
+  for _ in 0..stones { rockfall.dislodge(ground, here, edit rng) }
 }
 
 fn stones_dug(cover: Cover, is_hairpin: Bool, edit rng: Rng) -> Int {

@@ -56,6 +56,13 @@ pub fn Season.new(climb: Climb, seed: u64) -> Season {
   Season { trail: climb.trail, months }
 }
 
+// So a reworked trail has the season, and with it the score, of the same trail dug in one go.
+pub proof fn same_trail_same_season(one: Climb, other: Climb, untouched: Ground, seed: u64) {
+  require one.began_on(untouched, seed), other.began_on(untouched, seed), one.trail == other.trail
+
+  claim Season(one, seed) == Season(other, seed)
+}
+
 spec fn keeps_stones(rockfall: Rockfall, climb: Climb) -> Bool {
   climb.rockfall.stones.size <= rockfall.stones.size
     and rockfall.stones[..climb.rockfall.stones.size] == climb.rockfall.stones

@@ -15,6 +15,8 @@ pub fn Heading.reversed(self) -> Heading {
 pub type Trail { pub readonly steps: List<Spot> }
   claim 2 <= @steps.size <= rows
   claim every row, step in @steps { step.row == row and is_on_mountain(step.column, row) }
+  // Every trail sets off from the same trailhead, to the right.
+  claim @steps[0].column == middle_column and @steps[1].column == middle_column + 1
   // It's unbroken, and always goes across the slope.
   claim every row in 1..@steps.size { (@steps[row].column - @steps[row - 1].column).abs() == 1 }
 
@@ -27,6 +29,11 @@ pub fn Trail.new() -> Trail {
 // Returns the finished trail that has this column in each row, or none if no crew could have dug
 // it.
 pub fn Trail.with_columns(columns: [Column]) -> Trail? {
+  claim if result is some(trail) { trail.is_finished() and trail.columns() == columns }
+  claim every dug: Trail {
+    if dug.is_finished() and dug.columns() == columns { result is not none }
+  }
+
   var trail = Trail()
   if columns.size != rows or columns[..2] != trail.columns() { return none }
   for row in 2..rows {
@@ -75,5 +82,8 @@ pub fn Trail.turns_at(self, row: Int) -> Bool {
 pub fn Trail.hairpins(self) -> Int { @steps.count(step => @turns_at(step.row)) }
 
 pub fn Trail.hairpin_rows(self) -> List<Int> {
+  claim every row: Int { result.has(row) == @turns_at(row) }
+  claim every i in 1..result.size { result[i - 1] < result[i] }
+
   List.filled_by(@steps.size, row => row).filter(row => @turns_at(row))
 }
