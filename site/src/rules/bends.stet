@@ -114,8 +114,6 @@ pub proof fn a_finished_trail_has_a_bend(trail: Trail) {
   require trail.is_finished()
 
   claim any row in 0..trail.steps.size { trail.turns_at(row) }
-
-  is_straight_without_hairpins(trail, 0, trail.steps.size - 1)
 }
 
 pub proof fn a_bypassed_step_has_a_bend(trail: Trail, month: Month, step: Spot) {
