@@ -4,7 +4,7 @@ import ./playing {
   bend_cost, canvas, color_at, dig_to, fates, figure, open_game, open_report, play_to_season,
   shows_stone, steps_dug, tread,
 }
-import ./rules/slopes { season_on }
+import ./rules/slopes { season_on, zigzag }
 
 with test_tabs
 
@@ -300,4 +300,37 @@ test "on a phone, the maps keep their size and the score stays in view as a bend
   // This button is below the fold in the lower window.
   tab.click("Keep the old trail")
   expect tab.bounding_box(css("header")).y >= 0.0
+}
+
+test "a trail that turns at every step can be reworked from just below the summit" {
+  set_time_limit(2m)
+  tab = open_saved(0, season_on(:larch, zigzag(1)).trail.steps.map(step => Int(step.column)))
+  tab.click("Rework best trail")
+  before = results(tab)
+  tab.point_at(css("#after"), tab.bounding_box(css("#after")).width / 2.0, 20.0)
+  tab.pointer_down()
+  tab.pointer_up()
+  expect bend_cost(tab).starts_with("Bend 154 of 154")
+  tab.press("d")
+  expect worksite(tab)[..2] == ["153", "153"]
+  tab.press("space")
+  tab.press("space")
+  finish(tab)
+  expect results(tab) == before and news(tab) == ["Same as before"]
+}
+
+test "the best trail opens though the browser's storage is full" {
+  tab = open_saved(62, improved_line())
+  tab.set_storage_full(true)
+  tab.click("Rework best trail")
+  expect results(tab) == improved and not tab.is_visible(role(:alert))
+}
+
+test "random use of the report and the waiting crew breaks nothing" {
+  set_time_limit(2m)
+  tab = open_saved(62, improved_line())
+  tab.click("Rework best trail")
+  if each(true, false) { tab.press("d") }
+  tab.run_random_steps(40)
+  expect tab.is_visible("The Switchback Builder")
 }
