@@ -23,7 +23,7 @@ These are the choices that SPEC.md left open.
 - Each month's storm deepens the ground that three or more hikers have crossed, to 90 cm at most. A gully of 30 cm sheds stones, and washes out the trail at its foot.
 - A step is still in use if it isn't buried or washed out, and more than half of September's hikers walked on it. The score is the share of such steps, and 55%, 65% and 80% each earn a star.
 - The report blames your own stones if they buried more steps than were lost in the season. Stones from a gully count against the shortcuts.
-- In any window of at least 640 by 360, the report's maps are side by side, the same size and at least 200 pixels wide, and the score shows without scrolling. In no window do the zoom buttons lie over a map. The report's key names the hikers' tracks and the gullies as well as the trail's colors.
+- In any window of at least 640 by 360, the report's maps are side by side, the same size and at least 200 pixels wide, and the score and the chosen bend's buttons show without scrolling. In no window do the zoom buttons lie over a map. The report's key names the hikers' tracks, the gullies and the chosen bend as well as the trail's colors.
 - Nothing is left to luck: the same turns on the same mountain give the same score.
 
 ### Reworking a trail
@@ -36,11 +36,11 @@ These are the choices that SPEC.md left open.
 - Dig this bend again, or D, takes the crew back to the hairpin before the chosen one, or to the trailhead for bend 1. That hairpin stays made. The trail up to it is kept, with the stones from digging it at rest, and all that came later is gone. The old trail is dashed in, in place of the best one. The crew waits, facing out of the hairpin, for a tap or Space that doesn't turn it. Until the report, Start over and R go back to the waiting crew.
 - A reworked trail has exactly the stones, season and score of the same trail dug in one go, and is logged like any other. Its report compares its percentage with the old trail's.
 - There, and while the crew waits, Keep the old trail brings back the previous trail's report. That opens on its costliest bend, with no "New best", no comparison and no further step back. A best score that the reworked trail set is kept. On any report, Try again, R and Next mountain start afresh.
-- At the trailhead, Rework best trail opens the best trail's report, with no "New best". Its figures are worked out again from the saved line. If the score that was saved with it is lower than that, it's raised, and if it's higher, it's left. A line that no crew could have dug gets no such button.
+- At the trailhead, Rework best trail opens the best trail's report, with no "New best". Its figures are worked out again from the saved line. If the score that was saved with it is lower than that, it's raised, and if it's higher, it's left. A line that no crew could have dug gets no such button, though its score still stands. One that has the wrong number of rows, or a column off the grid, makes the whole logbook count as empty.
 
 ## What's proved
 
-These hold for every climb and season that site/src/rules can work out. They're claimed of what the page itself calls: `Climb.advance`, `Season.new` and `surveys_of`. What a month has to keep is `Month.follows`, and each month starts from what the crew or the month before it left. The proofs say nothing about a call that panics.
+These hold for every climb and season that site/src/rules can work out. They're claimed of what the page itself calls: `Climb.advance`, `Climb.before_bend`, `Climb.along`, `Season.new`, `surveys_of` and `bends_of`. What a month has to keep is `Month.follows`, and each month starts from what the crew or the month before it left. The proofs say nothing about a call that panics.
 
 - **A hiker leaves the trail only for a shortcut that costs less, by their own measure, than the stretch that it skips,** on the ground as it is that month. They walk the whole of it, keep to the trail everywhere else, and reach the summit without a jump (`is_fair`, `Hiker.walk`).
   - They also cut every corner that's worth it to them, unless they're partway along another shortcut or take one as good from the same step. Every corner within 40 rows whose straight line stays on the mountain is found, and no other (`find_shortcuts`).
@@ -51,7 +51,10 @@ These hold for every climb and season that site/src/rules can work out. They're 
 - The trail is unbroken and stays on the mountain, and the crew can always go on. It turns only for a press or at the edge, and a press is used up only by a hairpin. The ground is dug along the trail and nowhere else. A hairpin dislodges its ground's number of stones, and another step one at most (`Trail`, `Climb`).
 - The ground is trampled just where hikers left the trail. A storm deepens what three or more have crossed, to 90 cm at most, and washes out the steps just below a gully of 30 cm. It changes no other ground, and its stones start in those gullies (`storm`). How deep it cuts, and how many stones it loosens, are only tested.
 - A step is in use just if it isn't under two stones or washed out, and more than half of the month's hikers walked on it (`fate_of`). The score is the share of those steps, rounded down, so it's 100 only if all of them are (`Score.percent`). Each month's survey has that month's ground, stones and score. Its tracks, the stars, the advice and the corners cut per hiker are only tested.
-- Logging a trail never lowers or loses a best score, or changes another mountain's (`Logbook.offer`). That a trail is logged at the summit, and saved in the browser, is only tested.
+- **Every lost step is charged to exactly one bend,** the one that the rules above name, and a step that's in use to none. So the bends add up to September's counts (`bends_of`). A finished trail has a hairpin, and so does some shortcut past each bypassed step. `costliest` finds the lowest of the bends that cost the most.
+- **A reworked trail has exactly the stones and season of the same trail dug in one go,** and so the same score. That holds for any two climbs of one trail on one mountain, however they were pressed or reworked (`Climb`, `same_trail_same_season`). Going back keeps the old trail through the hairpin before the chosen bend and the step out of it, with no press waiting (`Climb.before_bend`).
+- A saved line is read back as a trail just if it runs unbroken from the trailhead to the summit, sets off to the right, always goes across the slope and stays on the mountain (`Trail.with_columns`). The crew then digs that very line (`Climb.along`).
+- Logging a trail never lowers or loses a best score, or changes another mountain's (`Logbook.offer`). That a trail is logged at the summit and saved in the browser, and that reworking and going back leave the best score in place, are only tested.
 - Nothing on the page draws a random number without a seed, except for the pitch of the stones' rattle. The compiler checks that (app.stet).
 
 ## What's only tested
@@ -60,9 +63,9 @@ The proofs stop at the rules. That the page passes them the chosen mountain and 
 
 Besides the parts named above, tests cover that no hiker finds their whole walk costlier than the trail or is drawn off the mountain, and that a stone is replayed downward, with no jump, and lands where it's counted in time. They also cover that three stars can be won on every mountain, though none by never tapping or by turning at every step. Some tuning, such as a stone's starting speed and how hard the trail brakes it, has no test of its own, and shows only in those games' scores.
 
-Page tests play whole games in Chromium. They try the mouse, touch, the keys, the help, pausing, reloading, and windows from 320 by 240 pixels up. They read back the figures, and sample the colors of the trail, the stones and the gullies on the canvas.
+Page tests play whole games in Chromium. They try the mouse, touch, the keys, the help, pausing, reloading, picking a bend, reworking, going back, and windows from 320 by 240 pixels up. They read back the figures, and sample the colors of the trail, the stones, the gullies and the chosen bend on the canvas.
 
-The scenery, the moving figures and the rain were only checked by eye. The sounds are played in the tests, but nobody has listened to them.
+The scenery, the moving figures, the way that they face and the rain were only checked by eye. The sounds are played in the tests, but nobody has listened to them.
 
 ## The code
 
@@ -70,4 +73,4 @@ The scenery, the moving figures and the rain were only checked by eye. The sound
 - site/src/picture draws on the canvas.
 - site/src/game.stet has the state and the clock, and the files beside it have the views, the keys and the sound.
 
-It uses Stet's look, icons, dialog, tooltips, shortcuts and extra/zoomable. It leaves out extra/data_table, since its figures are a few labeled numbers with no rows to sort or search. It leaves out tabs and extra/panes, since the two maps are meant to be seen together at one size, and toasts, since what the game announces belongs on the mountain.
+It uses Stet's look, icons, dialog, tooltips, shortcuts, extra/zoomable and extra/gestures. It leaves out extra/data_table, since its figures are a few labeled numbers with no rows to sort or search. It leaves out tabs and extra/panes, since the two maps are meant to be seen together at one size, and toasts, since what the game announces belongs on the mountain.
