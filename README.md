@@ -2,7 +2,7 @@
 
 A one-button game about laying a trail up a mountain. Your crew digs steadily uphill, and each tap is a hairpin. Tight turns shake stones down onto the trail below, and wide ones tempt hikers to cut across. At the summit, a hundred hikers and four storms put your zigzag to the test, and you get before-and-after maps and a score.
 
-Tap the mountain or press Space to start, and again to turn. P pauses, S skips the season, R starts over, D digs a bend of the report again and M turns the sound off. There are five mountains. Your best trail on each is kept in the browser as soon as the crew reaches the summit, and is dashed in for your next try.
+Tap the mountain or press Space to start, and again to turn. P pauses, F finishes the climb on the dashed line, S skips the season, R starts over, D digs a bend of the report again and M turns the sound off. There are five mountains. Your best trail on each is kept in the browser as soon as the crew reaches the summit, and is dashed in for your next try.
 
 It's written in Stet, whose pages are experimental. It has only been tried in Chromium, and needs Node 22.15 or later to build.
 
@@ -18,7 +18,7 @@ These are the choices that SPEC.md left open.
 - The crew turns by itself at the mountain's edge. It turns at most once in a step, so a press that comes sooner, or where there's no room, waits its turn. Quick presses pile up, since each one is a hairpin.
 - However the help was opened and closed, the next Space starts the climb or carries on a paused game, and so does a Space after a click or tap on Sound. The press that closes the help does nothing else. Space presses Sound, How to play, Rework best trail, the waiting crew's Keep the old trail or the season's buttons only if they were reached with Tab, and never during the climb.
 - A hairpin dislodges from 3 stones in forest to 14 in scree, and ordinary digging dislodges a few. Two stones on one step bury it. A stone is counted where it will end up, even while it's still shown rolling.
-- Every stone is shown rolling the whole way, and lands before the season opens or its own storm ends. The game doesn't wait for it: a fall that would take too long goes faster.
+- Every stone is shown rolling the whole way, and lands before the season opens or its own storm ends. The game doesn't wait for it: a fall that would take too long goes faster. Finishing on the dashed line skips the rolling that goes with the skipped digging.
 - A shortcut is a straight line from one step of the trail to a later one, up to 40 rows ahead, with the trail all on one side of it. A line that touches the sky isn't a corner, so no hiker is offered it. Each hiker has their own weights for distance and for steepness, and a least saving that's worth leaving the trail for. Rough ground counts as further, and trampled ground as less rough.
 - Each month's storm deepens the ground that three or more hikers have crossed, to 90 cm at most. A gully of 30 cm sheds stones, and washes out the trail at its foot.
 - A step is still in use if it isn't buried or washed out, and more than half of September's hikers walked on it. The score is the share of such steps, and 55%, 65% and 80% each earn a star.
@@ -37,6 +37,14 @@ These are the choices that SPEC.md left open.
 - A reworked trail has exactly the stones, season and score of the same trail dug in one go, and is logged like any other. Its report compares its percentage with the old trail's.
 - There, and while the crew waits, Keep the old trail brings back the previous trail's report. That opens on its costliest bend, with no "New best", no comparison and no further step back. A best score that the reworked trail set is kept. On any report, Try again, R and Next mountain start afresh.
 - At the trailhead, Rework best trail opens the best trail's report, with no "New best". Its figures are worked out again from the saved line. If the score that was saved with it is lower than that, it's raised, and if it's higher, it's left. A line that no crew could have dug gets no such button, though its score still stands. One that has the wrong number of rows, or a column off the grid, makes the whole logbook count as empty.
+
+### Finishing on the dashed line
+
+- Finish on the dashed line, or F, ends the climb at once. It works while the crew is digging and a line is dashed in: the old trail in a rework, or else the best one. The button is there only then, and is disabled during a pause.
+- What's dug stays dug, and taps that are waiting make their hairpins first. Then each step goes toward the dashed line's step in the next row, so a crew that has met the line keeps to it. One that never meets it ends wherever it reaches the top row.
+- The summit looks as it would if the same trail had been tapped out, with only the last stones still rolling. The skipped digging makes no sound. The stones, the season, the report and the logbook are those of any climb.
+- A saved line that no crew could have dug is still dashed in, so it can be finished on. The trail stays unbroken and on the mountain all the same: where the line jumps, goes straight up or goes into the sky, the crew leaves it and heads for it again. If the line's next step is straight above the crew, they keep their heading.
+- The button is below Turn. In a window that's too low for it to show there, it takes the place of the game's title for the climb. The mountain keeps its size, and Turn its size and its place in the panel.
 
 ## What's proved
 
