@@ -1,7 +1,7 @@
 // The crew's way up the mountain: the turns that it's told to make, and the stones that it digs
 // out.
 import random { Rng }
-import ./grid { Spot, rows }
+import ./grid { Column, Spot, rows }
 import ./ground { Cover, Ground, Patch }
 import ./peaks { is_on_mountain }
 import ./stones { Rockfall, goes_down }
@@ -160,6 +160,19 @@ pub fn Climb.advance(edit self) {
   shake_loose(edit @rockfall, @ground, @trail.end(), is_hairpin, edit @rng)
   @trail.extend(heading)
   @ground.dig(@trail.end())
+}
+
+// Digs the rest of the way to the summit, making for a line that has this column in each row. It
+// may be one that no crew could have dug, since a saved line is dashed in whatever its shape.
+pub fn Climb.finish_on(edit self, line: [Column]) {
+  require line.size == rows
+
+  while not @trail.is_finished() {
+    back = @trail.heading().reversed()
+    is_line_behind = (line[@trail.steps.size] - @trail.end().column) * back.shift > 0
+    if @turns_owed == 0 and is_line_behind and @trail.has_room(back) { @call_turn() }
+    @advance()
+  }
 }
 
 // Digs an earlier trail again from the trailhead, as far as this row. Every stone then falls as it
