@@ -1,8 +1,9 @@
 // Ways to play the page and read it back, which the page tests share.
-import test_tabs { BrowserTab, css, open_blank_tab, wait }
+import test_tabs { BrowserTab, css, open_blank_tab, role, wait }
 import ./rules/grid { Spot }
 import ./rules/month { Month }
 import ./rules/season { Season }
+import ./rules/slopes { season_on }
 
 pub const canvas = "#mountain"
 
@@ -112,4 +113,52 @@ pub fn clear_steps(season: Season) -> List<Spot> {
       end => (end.row - step.row).abs() <= 2 and (end.column - step.column).abs() <= 1
     )
   )
+}
+
+// The crew's row, and the counts of hairpins, stones dislodged and stones fallen off.
+pub fn worksite(tab: BrowserTab) -> List<Text> {
+  ["{steps_dug(tab) - 1}"]
+    + ["Hairpins", "Dislodged", "Fallen off"].map(label => figure(tab, label))
+}
+
+pub fn is_waiting_at_row_25(tab: BrowserTab) -> Bool {
+  tab.is_visible("Start digging")
+    and tab.is_visible(role(:img, "Larch Knob, with the crew heading left"))
+    and worksite(tab) == ["25", "3", "16", "0"]
+}
+
+pub fn turn_at(tab: BrowserTab, row: Int) {
+  dig_to(tab, row)
+  wait(100ms)
+  tab.press("space")
+}
+
+// The report's score, its counts of steps, and the stones that were dislodged and fell off.
+pub fn results(tab: BrowserTab) -> List<Text> {
+  tab.texts(css(".verdict b")) + fates(tab) + [figure(tab, "Dislodged"), figure(tab, "Fallen off")]
+}
+
+pub fn news(tab: BrowserTab) -> List<Text> { tab.texts(css(".verdict .badge")) }
+
+pub const first_results: List<Text> = ["48%", "75", "68", "5", "8", "103", "0"]
+pub const improved: List<Text> = ["62%", "97", "43", "3", "13", "121", "1"]
+
+pub fn listed_best(tab: BrowserTab) -> Text { tab.texts(css(".peaks label"))[0] }
+
+// The line with taps at rows 8, 16, 25 and 45.
+pub fn improved_line() -> List<Int> {
+  season_on(:larch, [8, 16, 25, 45]).trail.steps.map(step => Int(step.column))
+}
+
+// A game whose logbook was written before trails could be reworked.
+pub fn open_saved(percent: Int, columns: [Int]) -> BrowserTab {
+  line = columns.map(column => "{column}").join(",")
+  tab = open_game()
+  tab.store(
+    :local,
+    "logbook",
+    `{"entries":{"larch":{"percent":` + "{percent}" + `,"columns":[` + line + `]}}}`,
+  )
+  tab.reload()
+  tab
 }

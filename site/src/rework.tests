@@ -1,30 +1,13 @@
 // Digging part of a trail again, in the page.
 import test_tabs { BrowserTab, css, role, wait }
 import ./playing {
-  bend_cost, canvas, color_at, dig_to, fates, figure, open_game, open_report, play_to_season,
-  shows_stone, steps_dug, tread,
+  bend_cost, canvas, color_at, dig_to, figure, first_results, improved, improved_line,
+  is_waiting_at_row_25, listed_best, news, open_report, open_saved, play_to_season, results,
+  shows_stone, steps_dug, tread, turn_at, worksite,
 }
 import ./rules/slopes { season_on, zigzag }
 
 with test_tabs
-
-// The crew's row, and the counts of hairpins, stones dislodged and stones fallen off.
-fn worksite(tab: BrowserTab) -> List<Text> {
-  ["{steps_dug(tab) - 1}"]
-    + ["Hairpins", "Dislodged", "Fallen off"].map(label => figure(tab, label))
-}
-
-fn is_waiting_at_row_25(tab: BrowserTab) -> Bool {
-  tab.is_visible("Start digging")
-    and tab.is_visible(role(:img, "Larch Knob, with the crew heading left"))
-    and worksite(tab) == ["25", "3", "16", "0"]
-}
-
-fn turn_at(tab: BrowserTab, row: Int) {
-  dig_to(tab, row)
-  wait(100ms)
-  tab.press("space")
-}
 
 fn dig_to_season(tab: BrowserTab) { wait(200ms * (172 - steps_dug(tab))) }
 
@@ -32,16 +15,6 @@ fn finish(tab: BrowserTab) {
   dig_to_season(tab)
   tab.press("s")
 }
-
-// The report's score, its counts of steps, and the stones that were dislodged and fell off.
-fn results(tab: BrowserTab) -> List<Text> {
-  tab.texts(css(".verdict b")) + fates(tab) + [figure(tab, "Dislodged"), figure(tab, "Fallen off")]
-}
-
-fn news(tab: BrowserTab) -> List<Text> { tab.texts(css(".verdict .badge")) }
-
-const first_results: List<Text> = ["48%", "75", "68", "5", "8", "103", "0"]
-const improved: List<Text> = ["62%", "97", "43", "3", "13", "121", "1"]
 
 test "a bend that's dug again gives the figures of the same trail dug in one go" {
   set_time_limit(3m)
@@ -128,8 +101,6 @@ test "the waiting crew has the kept trail, its stones at rest, and the old trail
   wait(200ms)
   expect shows_stone(tab, stones[15].end())
 }
-
-fn listed_best(tab: BrowserTab) -> Text { tab.texts(css(".peaks label"))[0] }
 
 test "a worse trail can be given up for the old one, with its report and maps" {
   set_time_limit(3m)
@@ -227,24 +198,6 @@ test "after a reload, the best trail's report opens at once, and can be reworked
   tab.press("space")
   finish(tab)
   expect results(tab) == first_results and news(tab) == ["Down from 62%"]
-}
-
-// The line with taps at rows 8, 16, 25 and 45.
-fn improved_line() -> List<Int> {
-  season_on(:larch, [8, 16, 25, 45]).trail.steps.map(step => Int(step.column))
-}
-
-// A game whose logbook was written before trails could be reworked.
-fn open_saved(percent: Int, columns: [Int]) -> BrowserTab {
-  line = columns.map(column => "{column}").join(",")
-  tab = open_game()
-  tab.store(
-    :local,
-    "logbook",
-    `{"entries":{"larch":{"percent":` + "{percent}" + `,"columns":[` + line + `]}}}`,
-  )
-  tab.reload()
-  tab
 }
 
 test "a trail that's already saved opens with its true figures, and its best isn't lowered" {
