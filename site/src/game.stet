@@ -3,7 +3,7 @@ import storage
 import ./rules/bends { Bend, bends_of, costliest }
 import ./rules/calendar { Day, day_at }
 import ./rules/climb { Climb, steps_per_second, summit_rest }
-import ./rules/grid { top_row }
+import ./rules/grid { Column, top_row }
 import ./rules/logbook { Entry, Logbook }
 import ./rules/peaks { Peak }
 import ./rules/score { stars_for }
@@ -50,6 +50,16 @@ pub live best_trail: Trail? = if @logbook.best(@peak) is some(best) {
   Trail.with_columns(best.columns)
 } else {
   none
+}
+
+// The line that's dashed in has this column in each row. It's put away at the summit, where the
+// best trail may already be the new one, which would give the score away.
+pub live dashed_line: List<Column>? = if @phase is not :ready | :waiting | :climbing {
+  none
+} else if @rework is some(rework) {
+  rework.previous.season.trail.columns()
+} else {
+  @logbook.best(@peak)?.columns
 }
 
 // Whether the trail that was finished last has beaten an earlier score.
@@ -133,6 +143,15 @@ pub fn turn() {
   if @phase != :climbing or @is_paused { return }
   @climb.call_turn()
   sound.turn()
+}
+
+// The clock jumps to the summit with the crew, so the stones are as they'd be after a whole climb.
+pub fn finish() {
+  if @phase != :climbing or @is_paused { return }
+  line = @dashed_line else return
+  @climb.finish_on(line)
+  @progress = F64(top_row)
+  reach_summit()
 }
 
 pub fn pause() { @is_paused = @is_under_way }

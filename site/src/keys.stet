@@ -3,11 +3,12 @@ import widgets/shortcuts { Command }
 import ./game
 import ./sound
 
-pub type Action = press | pause | skip | start_over | dig_again | mute
+pub type Action = press | pause | finish | skip | start_over | dig_again | mute
 
 pub const listed: List<Command<Action>> = [
   Command { id: :press, label: "Start, turn or carry on", keys: "space" },
   Command { id: :pause, label: "Pause or carry on", keys: "p" },
+  Command { id: :finish, label: "Finish on the dashed line", keys: "f" },
   Command { id: :skip, label: "Skip the season", keys: "s" },
   Command { id: :start_over, label: "Start over", keys: "r" },
   Command { id: :dig_again, label: "Dig the chosen bend again", keys: "d" },
@@ -28,6 +29,7 @@ pub fn hear(event: KeyEvent) {
     :press if game.phase is :ready | :waiting => game.start()
     :press => game.turn()
     :pause => game.pause()
+    :finish => game.finish()
     :skip => game.end_season()
     :start_over => game.start_over()
     :dig_again => game.dig_again()

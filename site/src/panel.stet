@@ -57,6 +57,11 @@ pub view Worksite() {
       <Icon name={icons.arrow_left_right}/>"Turn"
     </button>
   }
+  if game.phase == :climbing and game.dashed_line is not none {
+    <button class="finish" disabled={game.is_paused} on.click={game.finish()}>
+      <Icon name={icons.flag}/>"Finish on the dashed line"
+    </button>
+  }
   <dl class="figures">
     <div><dt>"Steps dug"</dt><dd>"{@climbed + 1} of {top_row + 1}"</dd></div>
     <div><dt>"Hairpins"</dt><dd>{game.climb.trail.hairpins()}</dd></div>

@@ -150,15 +150,15 @@ pub fn improved_line() -> List<Int> {
   season_on(:larch, [8, 16, 25, 45]).trail.steps.map(step => Int(step.column))
 }
 
-// A game whose logbook was written before trails could be reworked.
-pub fn open_saved(percent: Int, columns: [Int]) -> BrowserTab {
+// A logbook as it was written before trails could be reworked.
+pub fn logbook_with(percent: Int, columns: [Int]) -> Text {
   line = columns.map(column => "{column}").join(",")
+  `{"entries":{"larch":{"percent":` + "{percent}" + `,"columns":[` + line + `]}}}`
+}
+
+pub fn open_saved(percent: Int, columns: [Int]) -> BrowserTab {
   tab = open_game()
-  tab.store(
-    :local,
-    "logbook",
-    `{"entries":{"larch":{"percent":` + "{percent}" + `,"columns":[` + line + `]}}}`,
-  )
+  tab.store(:local, "logbook", logbook_with(percent, columns))
   tab.reload()
   tab
 }

@@ -7,7 +7,6 @@ import ./picture/mountain
 import ./picture/path { draw_old_line }
 import ./picture/pen { Pen, pen_for }
 import ./picture/summer { draw_day }
-import ./rules/grid { Column }
 import ./rules/season { month_names }
 
 pub view Stage() {
@@ -52,16 +51,10 @@ fn draw_frame(pen: Pen) {
     walks = outcome.season.months[day.month].walks
     draw_day(pen, day, walks, outcome.surveys[day.month], outcome.surveys[day.month + 1])
   } else {
-    // At the summit, the best trail may already be this one, which would give the score away.
-    if game.phase != :summit and dashed_line() is some(columns) { draw_old_line(pen, columns) }
+    if game.dashed_line is some(columns) { draw_old_line(pen, columns) }
     kept_stones = game.rework?.kept.rockfall.dislodged() else 0
     draw_climb(pen, game.climb, game.progress, kept_stones)
   }
-}
-
-fn dashed_line() -> List<Column>? {
-  if game.rework is some(rework) { return rework.previous.season.trail.columns() }
-  game.logbook.best(game.peak)?.columns
 }
 
 fn description() -> Text {
