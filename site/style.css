@@ -136,6 +136,10 @@ button { touch-action: manipulation }
 button.big { min-height: 52px; font-size: 1.1rem; font-weight: 700 }
 button.primary { background: var(--gold); color: #2a1c08 }
 
+.steering { display: flex; gap: 10px }
+.steering .big { flex: 1 }
+.finish { width: 8.5rem; height: auto; padding-inline: 10px; font-size: 0.875rem; line-height: 1.2; white-space: normal; text-align: start }
+
 progress { width: 100%; background: var(--seam) }
 progress::-webkit-progress-bar { background: var(--seam) }
 
@@ -307,4 +311,15 @@ i.hiker { width: 12px; height: 12px; border-radius: 6px }
   h1 { font-size: 1.3rem }
   .stage { position: relative; top: 0; justify-self: center }
   .maps { position: static; width: 100% }
+}
+
+/* Where Turn's row may be below the fold, Finish takes the title's place, since the mountain can't
+   give way. Above the panel, the mountain is up to 125vw tall. */
+@media (height < 240px),
+  (max-width: 760px) and (orientation: portrait) and (height < min(125vw + 170px, 850px)),
+  (width < 640px) and (height < min(125vw + 170px, 850px)) {
+  .game:has(.finish) { position: relative }
+  .game:has(.finish) h1 { opacity: 0 }
+  .panel:has(.finish) { position: static }
+  .finish { position: absolute; grid-area: header; inset: 0 auto auto 0; width: auto }
 }

@@ -1,5 +1,5 @@
 import test_tabs { BrowserTab, css, wait }
-import ./playing { canvas, color_at, dig_to, figure, open_game, play_to_season, steps_dug, tread }
+import ./playing { canvas, color_at, dig_to, figure, open_game, play_to_season, steps_dug, tread, window_sizes }
 
 with test_tabs
 
@@ -88,14 +88,6 @@ test "on a phone nothing spills sideways, and the mountain comes into view for t
   expect tab.bounding_box(css(canvas)).y > 0.0 and not tab.overflows_horizontally(css("html"))
   tab.click("Skip to the end")
   expect tab.bounding_box(css("#after")).y > 0.0 and not tab.overflows_horizontally(css("html"))
-}
-
-// Windows of every shape, with sizes on both sides of each width at which the layout changes.
-fn window_sizes(more_widths: [Int] = [], more_heights: [Int] = []) -> List<(Int, Int)> {
-  heights = [240, 380, 620, 800] + more_heights
-  ([320, 426, 568, 639, 640, 760, 761, 1280] + more_widths).flat_map(
-    width => heights.map(height => (width, height))
-  )
 }
 
 test "in any window, the whole mountain is in view for the climb" {

@@ -1,9 +1,9 @@
 // Finishing a climb on the dashed line, in the page.
-import test_tabs { BrowserTab, css, role, wait }
+import test_tabs { BoundingBox, BrowserTab, css, open_tab, role, wait }
 import ./playing {
-  bend_cost, clear_steps, color_at, dig_to, expected_fates, fates, figure, first_results, improved,
-  improved_line, is_waiting_at_row_25, listed_best, logbook_with, news, open_game, open_report,
-  open_saved, play, results, steps_dug, tread, turn_at,
+  bend_cost, canvas, clear_steps, color_at, dig_to, expected_fates, fates, figure, first_results,
+  improved, improved_line, is_waiting_at_row_25, listed_best, logbook_with, news, open_game,
+  open_report, open_saved, play, results, steps_dug, tread, turn_at, window_sizes,
 }
 import ./rules/slopes { season_on }
 
@@ -268,4 +268,49 @@ test "the help lists F" {
   tab = open_game()
   tab.click(role(:button, "How to play"))
   expect tab.texts(css(".help dl div", showing: label)) == ["{label} F"]
+}
+
+fn is_in_view(box: BoundingBox, width: Int, height: Int) -> Bool {
+  box.x >= 0.0
+    and box.x + box.width <= F64(width)
+    and box.y >= 0.0
+    and box.y + box.height <= F64(height)
+}
+
+test "on a phone held either way, Turn and the button are in view, and the mountain is no smaller" {
+  set_time_limit(2m)
+  (width, height, mountain) = each((390, 844, 370.0), (667, 375, 247.0), (375, 667, 355.0))
+  tab = open_first_report()
+  tab.resize(width, height)
+  start_rework(tab)
+  (turn, finish) = (tab.bounding_box("Turn"), tab.bounding_box(label))
+  expect is_in_view(turn, width, height) and is_in_view(finish, width, height)
+  expect turn.width > finish.width and turn.height >= finish.height
+  expect tab.texts(css("button.primary")) == ["Turn"]
+  expect tab.bounding_box(css(canvas)).width == mountain
+  expect not tab.overflows_horizontally(css("html"))
+  tab.tap(label)
+  expect is_at_summit(tab, 8)
+}
+
+test "in any window, the button is in view, covers nothing, and doesn't move the mountain" {
+  set_time_limit(4m)
+  tab = open_saved(48, first_line())
+  plain = open_tab("/", browser: "with nothing saved")
+  plain.set_frame_rate(10)
+  for (width, height) in window_sizes(more_widths: [390], more_heights: [239, 657, 658, 850]) {
+    for each_tab in [plain, tab] {
+      each_tab.resize(width, height)
+      each_tab.press("r")
+      each_tab.click("Start digging")
+    }
+
+    finish = tab.bounding_box(label)
+    expect is_in_view(finish, width, height) and not tab.overflows_horizontally(css("html"))
+    expect not tab.bounding_boxes(css("canvas, .tools, h2, .big, .figures"))
+      .any(box => box.overlaps(finish))
+    for target in [css(canvas), css(".steering")] {
+      expect tab.bounding_box(target) == plain.bounding_box(target)
+    }
+  }
 }

@@ -46,22 +46,7 @@ pub view Worksite() {
     if game.phase == :summit { "Summit!" } else { {game.peak.title} }
   </h2>
   <progress aria-label="Height climbed" max={top_row} value={@climbed}></progress>
-  if game.phase == :waiting {
-    <StartButton/>
-  } else {
-    <button
-      class="primary big"
-      disabled={game.phase == :summit or game.is_paused}
-      on.click={game.turn()}
-    >
-      <Icon name={icons.arrow_left_right}/>"Turn"
-    </button>
-  }
-  if game.phase == :climbing and game.dashed_line is not none {
-    <button class="finish" disabled={game.is_paused} on.click={game.finish()}>
-      <Icon name={icons.flag}/>"Finish on the dashed line"
-    </button>
-  }
+  if game.phase == :waiting { <StartButton/> } else { <Steering/> }
   <dl class="figures">
     <div><dt>"Steps dug"</dt><dd>"{@climbed + 1} of {top_row + 1}"</dd></div>
     <div><dt>"Hairpins"</dt><dd>{game.climb.trail.hairpins()}</dd></div>
@@ -76,6 +61,23 @@ pub view Worksite() {
     </div>
   }
   <FieldGuide/>
+}
+
+view Steering() {
+  <div class="steering">
+    <button
+      class="primary big"
+      disabled={game.phase == :summit or game.is_paused}
+      on.click={game.turn()}
+    >
+      <Icon name={icons.arrow_left_right}/>"Turn"
+    </button>
+    if game.dashed_line is not none {
+      <button class="finish" disabled={game.is_paused} on.click={game.finish()}>
+        <Icon name={icons.flag}/>"Finish on the dashed line"
+      </button>
+    }
+  </div>
 }
 
 pub view Summer(outcome: Outcome, day: Day) {

@@ -162,3 +162,11 @@ pub fn open_saved(percent: Int, columns: [Int]) -> BrowserTab {
   tab.reload()
   tab
 }
+
+// Windows of every shape, with sizes on both sides of each width at which the layout changes.
+pub fn window_sizes(more_widths: [Int] = [], more_heights: [Int] = []) -> List<(Int, Int)> {
+  heights = [240, 380, 620, 800] + more_heights
+  ([320, 426, 568, 639, 640, 760, 761, 1280] + more_widths).flat_map(
+    width => heights.map(height => (width, height))
+  )
+}
