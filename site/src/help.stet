@@ -20,7 +20,7 @@ pub view Help(on.close) {
     </p>
     <p>
       <b>"Rework."</b>
-      " The report shows what each bend cost. Pick one and dig it again: the trail below it is kept, and you can go back to the old trail if the new one is worse. Once you've mended it, finish on the dashed line to keep the top too."
+      " The report shows what each bend cost. Pick one and dig it again: the trail below it is kept, and you can go back to the old trail if the new one is worse."
     </p>
     <shortcuts.Sheet commands={keys.listed}/>
     <button class="primary" on.click={on.close()}>"Got it"</button>
