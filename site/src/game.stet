@@ -146,7 +146,7 @@ pub fn turn() {
 }
 
 // The clock jumps to the summit with the crew, so the stones are as they'd be after a whole climb.
-pub fn finish() {
+pub fn finish_on_dashed_line() {
   if @phase != :climbing or @is_paused { return }
   line = @dashed_line else return
   @climb.finish_on(line)

@@ -29,7 +29,7 @@ pub fn hear(event: KeyEvent) {
     :press if game.phase is :ready | :waiting => game.start()
     :press => game.turn()
     :pause => game.pause()
-    :finish => game.finish()
+    :finish => game.finish_on_dashed_line()
     :skip => game.end_season()
     :start_over => game.start_over()
     :dig_again => game.dig_again()

@@ -73,7 +73,7 @@ view Steering() {
       <Icon name={icons.arrow_left_right}/>"Turn"
     </button>
     if game.dashed_line is not none {
-      <button class="finish" disabled={game.is_paused} on.click={game.finish()}>
+      <button class="finish" disabled={game.is_paused} on.click={game.finish_on_dashed_line()}>
         <Icon name={icons.flag}/>"Finish on the dashed line"
       </button>
     }
