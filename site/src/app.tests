@@ -1,5 +1,7 @@
 import test_tabs { BrowserTab, css, wait }
-import ./playing { canvas, color_at, dig_to, figure, open_game, play_to_season, steps_dug, tread, window_sizes }
+import ./playing {
+  canvas, color_at, dig_to, figure, open_game, play_to_season, steps_dug, tread, window_sizes,
+}
 
 with test_tabs
 

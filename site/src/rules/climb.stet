@@ -1,7 +1,7 @@
 // The crew's way up the mountain: the turns that it's told to make, and the stones that it digs
 // out.
 import random { Rng }
-import ./grid { Column, Spot, rows }
+import ./grid { Column, Spot, rows, top_row }
 import ./ground { Cover, Ground, Patch }
 import ./peaks { is_on_mountain }
 import ./stones { Rockfall, goes_down }
@@ -166,13 +166,90 @@ pub fn Climb.advance(edit self) {
 // may be one that no crew could have dug, since a saved line is dashed in whatever its shape.
 pub fn Climb.finish_on(edit self, line: [Column]) {
   require line.size == rows
+  spec start = old @trail.end().row
+  spec taps = old @turns_owed
+
+  // It gets to the summit, and what's been dug stays dug, with every stone where it was.
+  claim @trail.is_finished() and @trail.steps[..=start] == old @trail.steps
+  claim @rockfall.adds_to(old @rockfall, @ground) and @origin == old @origin
+
+  claim every row in start..top_row {
+    is_finishing_step(
+      @trail.steps,
+      row,
+      line[row + 1],
+      taps_left(@trail.steps[..=row], start, taps),
+    )
+  }
+
+  // Once the crew is on a trail that could have been dug, with no tap waiting, it never leaves it.
+  claim every dashed: Trail {
+    every met in start..rows {
+      if dashed.columns() == line
+          and @trail.steps[met] == dashed.steps[met]
+          and taps_left(@trail.steps[..=met], start, taps) == 0 {
+        @trail.steps[met..] == dashed.steps[met..]
+      }
+    }
+  }
 
   while not @trail.is_finished() {
+    invariant @trail.steps.size > start and @trail.steps[..=start] == old @trail.steps
+    invariant @turns_owed == taps_left(@trail.steps, start, taps)
+    invariant every row in start..@trail.end().row {
+      is_finishing_step(
+        @trail.steps,
+        row,
+        line[row + 1],
+        taps_left(@trail.steps[..=row], start, taps),
+      )
+    }
+
+    invariant every met in start..@trail.steps.size {
+      if taps_left(@trail.steps[..=met], start, taps) == 0 { @turns_owed == 0 }
+    }
+
+    invariant every dashed: Trail {
+      every met in start..@trail.steps.size {
+        if dashed.columns() == line
+            and @trail.steps[met] == dashed.steps[met]
+            and taps_left(@trail.steps[..=met], start, taps) == 0 {
+          every row in met..@trail.steps.size { @trail.steps[row] == dashed.steps[row] }
+        }
+      }
+    }
+
     back = @trail.heading().reversed()
     is_line_behind = (line[@trail.steps.size] - @trail.end().column) * back.shift > 0
     if @turns_owed == 0 and is_line_behind and @trail.has_room(back) { @call_turn() }
     @advance()
   }
+}
+
+// How many of the taps that were waiting at row `start` are left after these steps. Each hairpin
+// uses one.
+spec fn taps_left(steps: [Spot], start: Int, taps: Int) -> Int {
+  last = steps.size - 1
+  if last <= start or last < 2 { return taps }
+  before = taps_left(steps[..last], start, taps)
+  if before > 0 and steps[last - 2].column == steps[last].column { before - 1 } else { before }
+}
+
+// The step out of this row makes a hairpin if a tap is waiting, and otherwise goes toward the
+// target column, or straight on if that's just above. Only the mountain's edge can prevent it.
+spec fn is_finishing_step(steps: [Spot], row: Int, target: Int, taps: Int) -> Bool {
+  (before, here) = (steps[row - 1].column, steps[row].column)
+  wanted = if taps > 0 {
+    before
+  } else if target == here {
+    2 * here - before
+  } else if target < here {
+    here - 1
+  } else {
+    here + 1
+  }
+
+  (steps[row + 1].column == wanted) == is_on_mountain(wanted, row + 1)
 }
 
 // Digs an earlier trail again from the trailhead, as far as this row. Every stone then falls as it
