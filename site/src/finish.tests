@@ -3,9 +3,9 @@ import test_tabs { BoundingBox, BrowserTab, css, open_tab, role, wait }
 import ./playing {
   bend_cost, canvas, clear_steps, color_at, dig_to, expected_fates, fates, figure, first_results,
   improved, improved_line, is_waiting_at_row_25, listed_best, logbook_with, news, open_game,
-  open_report, open_saved, play, results, steps_dug, tread, turn_at, window_sizes,
+  open_report, open_saved, play, results, shows_stone, steps_dug, tread, turn_at, window_sizes,
 }
-import ./rules/slopes { season_on }
+import ./rules/slopes { season_on, zigzag }
 
 with test_tabs
 
@@ -262,6 +262,32 @@ test "a saved line that jumps can be finished on, and the trail doesn't jump wit
   tab.press("space")
   tab.press("f")
   check_trail(tab, [8, 16, 25, 58, 69, 70, 100, 127, 143, 151])
+}
+
+test "at the summit, the skipped trail is drawn, and its lower stones are at rest" {
+  set_time_limit(2m)
+  season = season_on(:larch, [8, 16, 25])
+  stone = season.months[0].rockfall.stones.first_where(stone => stone.path[0].row == 58)
+    else panic("the hairpin dislodged nothing")
+  step = clear_steps(season).first_where(step => step.row > 70) else panic("no step is clear")
+  tab = open_first_report()
+  start_rework(tab)
+  reach(tab, 30)
+  expect not shows_stone(tab, stone.end()) and color_at(tab, canvas, step.column, step.row) != tread
+  tab.press("f")
+  wait(100ms)
+  expect shows_stone(tab, stone.end()) and color_at(tab, canvas, step.column, step.row) == tread
+}
+
+test "a line that turns at every step can be finished on from the trailhead" {
+  set_time_limit(2m)
+  season = season_on(:larch, zigzag(1))
+  tab = open_saved(0, season.trail.steps.map(step => Int(step.column)))
+  tab.press("space")
+  tab.press("f")
+  expect is_at_summit(tab, 154)
+  skip_to_report(tab)
+  expect fates(tab) == expected_fates(season, 3).map(count => "{count}")
 }
 
 test "the help lists F" {
