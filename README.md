@@ -48,28 +48,57 @@ These are the choices that SPEC.md left open.
 
 ## What's proved
 
-These hold for every climb and season that site/src/rules can work out. They're claimed of what the page itself calls: `Climb.advance`, `Climb.finish_on`, `Climb.before_bend`, `Climb.along`, `Season.new`, `surveys_of` and `bends_of`. What a month has to keep is `Month.follows`, and each month starts from what the crew or the month before it left. The proofs say nothing about a call that panics.
+The proofs cover the rules in site/src/rules, for every climb and every season. They don't cover the page around those rules, or a call that panics. The names in parentheses say where to find the claims.
 
-- **A hiker leaves the trail only for a shortcut that costs less, by their own measure, than the stretch that it skips,** on the ground as it is that month. They walk the whole of it, keep to the trail everywhere else, and reach the summit without a jump (`is_fair`, `Hiker.walk`).
-  - They also cut every corner that's worth it to them, unless they're partway along another shortcut or take one as good from the same step. Every corner within 40 rows whose straight line stays on the mountain is found, and no other (`find_shortcuts`).
-  - The measure adds up distance and steepness over each step. Sound trail is the smoothest ground, and rubble or a washout makes it rougher. On the open slope, trampling smooths the ground and a gully roughens it (effort.stet). Every hiker minds both distance and steepness. How much each of these counts is only tested.
-- **No hiker ever steps off the mountain.** Every step of every walk is inside its outline, however rough the sky or any other ground is made (`Season`).
-- **Stones never roll uphill.** Each move is to a neighboring spot in the row below, which is no higher on the ground as it was when the crew or the storm dislodged the stone (`goes_down`). A stone rolls at least a row if there's a way down. How far it goes, which way it picks, and whether it stops on the bottom row or falls off, are only tested.
-- **Every dislodged stone is counted once, as resting on the slope or fallen off the bottom.** Each pile holds just the stones that stopped there, and only a stone that reached the bottom row has fallen off (`Rockfall`, `Stone`). No later step or storm loses or moves a stone. None ever touches the sky, which is just what's outside the mountain's outline (`Peak.ground`).
-- The trail is unbroken and stays on the mountain, and the crew can always go on. Until it's told to finish on the dashed line, it turns only for a press or at the edge. A press is used up only by a hairpin. The ground is dug along the trail and nowhere else. A hairpin dislodges its ground's number of stones, and another step one at most (`Trail`, `Climb`).
-- The ground is trampled just where hikers left the trail. A storm deepens what three or more have crossed, to 90 cm at most, and washes out the steps just below a gully of 30 cm. It changes no other ground, and its stones start in those gullies (`storm`). How deep it cuts, and how many stones it loosens, are only tested.
-- A step is in use just if it isn't under two stones or washed out, and more than half of the month's hikers walked on it (`fate_of`). The score is the share of those steps, rounded down, so it's 100 only if all of them are (`Score.percent`). Each month's survey has that month's ground, stones and score. Its tracks, the stars, the advice and the corners cut per hiker are only tested.
-- **Every lost step is charged to exactly one bend,** the one that the rules above name, and a step that's in use to none. So the bends add up to September's counts (`bends_of`). A finished trail has a hairpin, and so does some shortcut past each bypassed step. `costliest` finds the lowest of the bends that cost the most.
-- **A reworked trail has exactly the stones and season of the same trail dug in one go,** and so the same score. That holds for any two climbs of one trail on one mountain, however they were pressed, reworked or finished (`Climb`, `same_trail_same_season`). Going back keeps the old trail through the hairpin before the chosen bend and the step out of it, with no press waiting (`Climb.before_bend`).
-- **Finishing never changes the trail that's already dug,** or moves its stones, and it ends at the summit (`Climb.finish_on`). Each waiting tap makes its hairpin as soon as there's room. After those, each step goes toward the line's step in the next row, unless that way is off the mountain.
-  - **A finishing crew that has met the dashed line, with no tap waiting, never leaves it,** if it's a line that a crew could have dug. Which line the page passes in, and when F and the button work, are only tested.
-- A saved line is read back as a trail just if it runs unbroken from the trailhead to the summit, sets off to the right, always goes across the slope and stays on the mountain (`Trail.with_columns`). The crew then digs that very line (`Climb.along`).
-- Logging a trail never lowers or loses a best score, or changes another mountain's (`Logbook.offer`). That a trail is logged at the summit and saved in the browser, and that reworking and going back leave the best score in place, are only tested.
-- Nothing on the page draws a random number without a seed, except for the pitch of the stones' rattle. The compiler checks that (app.stet).
+**Hikers**
+
+- **A hiker leaves the trail only for a shortcut that costs less, by their own measure, than the stretch that it skips,** on that month's ground. They walk the whole shortcut, keep to the trail everywhere else, and reach the summit without a jump (`Month.follows`, `Hiker.walk`).
+- They cut every corner that saves enough for them, unless they're partway along another shortcut or take one as good from the same step. They consider just the corners within 40 rows whose straight line stays on the mountain (`find_shortcuts`).
+- Every hiker minds both distance and steepness. Sound trail is the smoothest ground, and rubble or a washout makes it rougher. Off the trail, trampling smooths the ground and a gully roughens it (effort.stet).
+- **No hiker ever steps off the mountain** (`Season`).
+- Only tested: how much distance, steepness and rough ground count, and how big a saving is enough.
+
+**Stones**
+
+- **Stones never roll uphill.** Each move is to a neighboring spot in the row below, which was no higher when the stone came loose. A stone rolls at least a row if there's a way down, and never goes into the sky (`goes_down`).
+- **Every dislodged stone is counted once, as resting on the slope or fallen off the bottom.** It's counted where it stopped, and can fall off only from the bottom row. No later digging or storm loses or moves it (`Rockfall`, `Stone`).
+- Only tested: how far a stone goes, which way it picks, and whether it stops on the bottom row or falls off.
+
+**Digging**
+
+- The trail is unbroken and stays on the mountain, and the crew can always go on. No other ground is dug (`Trail`, `Climb`).
+- Until it's told to finish on the dashed line, the crew turns only for a press or at the edge. A press is used up only by a hairpin.
+- A hairpin dislodges the number of stones that's set for its kind of ground, and any other step dislodges one at most (`Climb.advance`).
+
+**Rain and the score**
+
+- The ground is trampled just where hikers left the trail. A storm deepens what three or more have crossed, to 90 cm at most, and changes no other ground except to wash out the steps just below a gully of 30 cm or more. Its stones start in those gullies (`storm`).
+- A step is in use exactly when it isn't buried or washed out, and more than half of the month's hikers walked on it. The score is the share of those steps, rounded down, so it's 100 only if all are in use (`fate_of`, `Score.percent`).
+- Each month starts from what the crew or the month before it left. The ground, stones and score that are recorded for its map are that month's own (`Season.new`, `surveys_of`).
+- Only tested: how deep a storm cuts, how many stones it loosens, the map's tracks, the stars, the advice and the corners cut per hiker.
+
+**Reworking and finishing**
+
+- **Every lost step is charged to exactly one bend,** the one that "Reworking a trail" names, and a step that's in use to none. So the bends add up to September's counts (`bends_of`). The bend that's picked as the costliest is the lowest of those that cost the most (`costliest`).
+- Digging a bend again keeps the old trail as far as one step past the hairpin before that bend, with no press waiting (`Climb.before_bend`).
+- **A reworked or finished trail has exactly the stones, season and score of the same trail dug in one go** (`same_trail_same_season`).
+- **Finishing never changes the trail that's already dug,** or moves its stones, and it ends at the summit. Each waiting tap makes its hairpin as soon as there's room. After those, each step goes toward the dashed line's step in the next row, unless that way is off the mountain (`Climb.finish_on`).
+- **A finishing crew that has met the dashed line, with no tap waiting, never leaves it,** if it's a line that a crew could have dug.
+- Only tested: which line is dashed in, and when F and the button work.
+
+**Best trails**
+
+- A saved line can be reworked exactly when a crew could have dug it: it sets off to the right from the trailhead, moves one column in each row, and stays on the mountain up to the summit. It's then dug again step for step (`Trail.with_columns`, `Climb.along`).
+- Logging a trail never lowers or loses a best score, or changes another mountain's, so long as the saved scores could be read (`Logbook.offer`). If one saved trail can't be read, every mountain starts again with no best score.
+- Only tested: that a trail is logged at the summit, that the browser saves it and reads it back, and that reworking and going back leave the best score in place.
+
+**Luck**
+
+- Nothing on the page is left to chance but the pitch of the stones' rattle. Every other random number comes from a seed (app.stet).
 
 ## What's only tested
 
-The proofs stop at the rules. That the page passes them the chosen mountain and the player's presses, and shows what they return, is only tested.
+That the page passes the rules the chosen mountain and the player's presses, and shows what they return, is only tested.
 
 Besides the parts named above, tests cover that no hiker finds their whole walk costlier than the trail or is drawn off the mountain, and that a stone is replayed downward, with no jump, and lands where it's counted in time. They also cover that three stars can be won on every mountain, though none by never tapping or by turning at every step. Some tuning, such as a stone's starting speed and how hard the trail brakes it, has no test of its own, and shows only in those games' scores.
 
