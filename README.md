@@ -24,6 +24,7 @@ These are the choices that SPEC.md left open.
 - A step is still in use if it isn't buried or washed out, and more than half of September's hikers walked on it. The score is the share of such steps, and 55%, 65% and 80% each earn a star.
 - The report blames your own stones if they buried more steps than were lost in the season. Stones from a gully count against the shortcuts.
 - In any window of at least 640 by 360, the report's maps are side by side, the same size and at least 200 pixels wide, and the score and the chosen bend's buttons show without scrolling. In no window do the zoom buttons lie over a map. The report's key names the hikers' tracks, the gullies and the chosen bend as well as the trail's colors.
+- A mountain whose saved score or line can't be read has no best, and its next trail becomes its best. That goes for a score that isn't a whole number from 0 to 100, and for a line with the wrong number of rows or a column off the grid. Every other mountain keeps its score and its line.
 - Nothing is left to luck: the same turns on the same mountain give the same score.
 
 ### Reworking a trail
@@ -36,7 +37,7 @@ These are the choices that SPEC.md left open.
 - Dig this bend again, or D, takes the crew back to the hairpin before the chosen one, or to the trailhead for bend 1. That hairpin stays made. The trail up to it is kept, with the stones from digging it at rest, and all that came later is gone. The old trail is dashed in, in place of the best one. The crew waits, facing out of the hairpin, for a tap or Space that doesn't turn it. Until the report, Start over and R go back to the waiting crew.
 - A reworked trail has exactly the stones, season and score of the same trail dug in one go, and is logged like any other. Its report compares its percentage with the old trail's.
 - There, and while the crew waits, Keep the old trail brings back the previous trail's report. That opens on its costliest bend, with no "New best", no comparison and no further step back. A best score that the reworked trail set is kept. On any report, Try again, R and Next mountain start afresh.
-- At the trailhead, Rework best trail opens the best trail's report, with no "New best". Its figures are worked out again from the saved line. If the score that was saved with it is lower than that, it's raised, and if it's higher, it's left. A line that no crew could have dug gets no such button, though its score still stands. One that has the wrong number of rows, or a column off the grid, makes the whole logbook count as empty.
+- At the trailhead, Rework best trail opens the best trail's report, with no "New best". Its figures are worked out again from the saved line. If the score that was saved with it is lower than that, it's raised, and if it's higher, it's left. A line that no crew could have dug gets no such button, though its score still stands.
 
 ### Finishing on the dashed line
 
@@ -45,6 +46,10 @@ These are the choices that SPEC.md left open.
 - The summit looks as it would if the same trail had been tapped out, with only the last stones still rolling. The skipped digging makes no sound. The stones, the season, the report and the logbook are those of any climb.
 - A saved line that no crew could have dug is still dashed in, so it can be finished on. The trail stays unbroken and on the mountain all the same: where the line jumps, goes straight up or goes into the sky, the crew leaves it and heads for it again. If the line's next step is straight above the crew, they keep their heading.
 - The button is beside Turn, and smaller. In a window so low that Turn may be below the fold, it takes the place of the game's title for the climb. Either way, the mountain keeps its size and its place.
+
+## Limits
+
+- If the saved text as a whole can't be read, as when it's cut off halfway, the game starts with no bests.
 
 ## What's proved
 
@@ -89,8 +94,9 @@ The proofs cover the rules in site/src/rules, for every climb and every season. 
 **Best trails**
 
 - A saved line can be reworked exactly when a crew could have dug it: it sets off to the right from the trailhead, moves one column in each row, and stays on the mountain up to the summit. It's then dug again step for step (`Trail.with_columns`, `Climb.along`).
-- Logging a trail never lowers or loses a best score, or changes another mountain's, so long as the saved scores could be read (`Logbook.offer`). If one saved trail can't be read, every mountain starts again with no best score.
-- Only tested: that a trail is logged at the summit, that the browser saves it and reads it back, and that reworking and going back leave the best score in place.
+- Logging a trail never lowers or loses a best score that could be read, or changes another mountain's (`Logbook.offer`).
+- Once a damaged logbook has been split into its mountains, each has the best that its own part gives, or none if that can't be read, whatever the other parts hold (`salvage`).
+- Only tested: that a trail is logged at the summit, that the browser saves it and reads it back, that a damaged logbook is split up rightly, and that reworking and going back leave the best score in place.
 
 **Luck**
 

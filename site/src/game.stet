@@ -42,7 +42,7 @@ pub var rework: Rework? = none
 // The position among the outcome's bends of the one that the report shows.
 pub var chosen_bend = 0
 
-live saved = storage.slot("logbook", Logbook())
+live saved = storage.slot("logbook", Logbook(), from_text: Logbook.from_text)
 pub live logbook = @saved.value
 
 // This is none if the saved line is one that no crew could have dug.

@@ -67,7 +67,7 @@ test "the dashed line stays for the climb, and is put away at the summit" {
   expect tab.is_visible("The trail is open!") and not has_dashes(tab)
 }
 
-test "a damaged logbook counts as an empty one" {
+test "a damaged best counts as none" {
   tab = open_game()
   tab.store(:local, "logbook", each(saved_best(66, 200), saved_best(101, 156)))
   tab.reload()

@@ -14,6 +14,36 @@ pub Logbook is Json
 
 pub fn Logbook.new() -> Logbook { Logbook {} }
 
+// A saved logbook whose entries haven't been read yet.
+data Unread is Json { entries: Map<Text, json.RawJson> }
+
+// Returns none only if the text can't even be split into entries.
+pub fn Logbook.from_text(text: Str) -> Logbook? {
+  if json.try_decode<Logbook>(text) is some(sound) { return sound }
+  damaged = try json.try_decode<Unread>(text)
+  salvage(damaged.entries)
+}
+
+fn salvage(saved: Map<Text, json.RawJson>) -> Logbook {
+  // Each mountain's best depends on what was saved for that mountain, and on nothing else.
+  claim every peak: Peak { result.best(peak) == entry_in(saved, peak.name) }
+
+  var logbook = Logbook()
+  for name, own in saved {
+    invariant every other: Text {
+      logbook.entries.get(other) == if _rest.has(other) { none } else { entry_in(saved, other) }
+    }
+
+    if json.try_decode<Entry>(own.text()) is some(entry) { logbook.entries[name] = entry }
+  }
+
+  logbook
+}
+
+spec fn entry_in(saved: Map<Text, json.RawJson>, name: Str) -> Entry? {
+  json.try_decode<Entry>((try saved.get(name)).text())
+}
+
 pub fn Logbook.best(self, peak: Peak) -> Entry? { @entries.get(peak.name) }
 
 // Keeps the entry if it's the first or the best, and says whether it did.
