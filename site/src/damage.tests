@@ -1,18 +1,12 @@
 // Saved bests that have been damaged, in the page.
-import json
-import test_tabs { BrowserTab, css }
+import test_tabs { BrowserTab, css, wait }
 import ./playing {
   canvas, color_at, improved, improved_line, news, open_game, play_to_season, results,
 }
-import ./rules/grid { Column, Row }
+import ./rules/saves { entry, junk, logbook_of }
 import ./rules/peaks { Peak }
-import ./rules/score { Percent }
 
 with test_tabs
-
-fn entry(percent: Str, columns: [Int]) -> Text {
-  `{"percent":` + percent + `,"columns":` + json.encode(columns.map(column => column)) + "}"
-}
 
 fn open_with(larch: Str, marmot: Str) -> BrowserTab {
   tab = open_game()
@@ -92,71 +86,20 @@ test "damage to the first mountain spares the next, and only a text that's cut o
   expect listed(tab)[..2] == ["Larch Knob 48%", "Marmot Ridge"]
 }
 
-// None of these is a score, a column, a line or a whole best.
-const junk: List<Text> = [
-  "null", "true", "-1", "101", "0.5", "1e999", "123456789012345678901234567890", `"high"`,
-  `"\ud800"`, "[]", "\{}", `{"a":1,"a":2}`, "[".repeat(300) + "]".repeat(300),
-]
-
-type Junk = Int where 0 <= it < junk.size
-
-type Saved =
-  | nothing
-  | sound(Percent, Column)
-  | short_line(Row)
-  | long_line
-  | junk_column(Row, Junk)
-  | junk_line(Junk)
-  | junk_score(Junk)
-  | junk_entry(Junk)
-
-fn text_of(saved: Saved) -> Text? {
-  line = improved_line()
-  match saved {
-    :nothing => none
-    :sound(percent, column) => entry("{percent}", List.filled(line.size, Int(column)))
-    :short_line(size) => entry("50", line[..size])
-    :long_line => entry("50", line + [26])
-    :junk_column(row, kind) => {
-      var columns = line.map(column => "{column}")
-      columns[row] = junk[kind]
-      `{"percent":50,"columns":[` + columns.join(",") + "]}"
-    }
-    :junk_line(kind) => `{"percent":50,"columns":` + junk[kind] + "}"
-    :junk_score(kind) => entry(junk[kind], line)
-    :junk_entry(kind) => junk[kind]
-  }
-}
-
-// The played mountain has a line to finish on, which is the quickest way to a save.
-test "whatever is saved for the rest, a mountain has just its own best, before and after a save" (
-  saved: [Saved; 5],
-  played: Peak,
-) {
+// A page splits the text with the browser's parser, which logbook.tests doesn't run.
+test "each kind of junk, anywhere in a best, costs that mountain alone" {
   set_time_limit(2m)
-  members = Peak.all.filter_map(peak => {
-    text = if peak == played { entry("0", improved_line()) } else { try text_of(saved[Int(peak)]) }
-    some(json.quote(peak.name) + ":" + text)
-  })
-
   tab = open_game()
-  tab.store(:local, "logbook", `{"entries":{` + members.join(",") + "}}")
-  for has_saved in [false, true] {
-    tab.reload()
-    expect (listed(tab)[Int(played)] == "{played.title} 0%") == not has_saved
-    for peak in Peak.all {
-      if peak == played { continue }
-      if saved[Int(peak)] is :sound(percent, _) {
-        expect listed(tab)[Int(peak)] == "{peak.title} {percent}%"
-        stored = tab.stored(:local, "logbook") else ""
-        expect stored.contains(json.quote(peak.name) + ":" + (text_of(saved[Int(peak)]) else ""))
-      } else {
-        expect listed(tab)[Int(peak)] == peak.title
-      }
-    }
-
-    choose(tab, played.title)
-    for key in ["space", "f"] { tab.press(key) }
-    expect tab.is_visible("The trail is open!")
+  for kind in 0..junk.size {
+    tab.store(:local, "logbook", logbook_of([
+      :junk_entry(kind),
+      :junk_score(kind),
+      :sound(kind, 20),
+      :junk_line(kind),
+      :junk_column(155, kind),
+    ]))
+    wait(100ms)
+    expect listed(tab)
+      == Peak.all.map(peak => if peak == :rattle { "{peak.title} {kind}%" } else { "{peak.title}" })
   }
 }

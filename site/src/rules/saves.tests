@@ -1,0 +1,51 @@
+// Saved logbooks, sound and damaged, that the tests share.
+import json
+import ./grid { Column, Row, rows }
+import ./peaks { Peak }
+import ./score { Percent }
+
+pub fn entry(percent: Str, columns: List<Int>) -> Text {
+  `{"percent":` + percent + `,"columns":` + json.encode(columns) + "}"
+}
+
+// None of these is a score, a column, a line or a whole best.
+pub const junk: List<Text> = [
+  "null", "true", "-1", "101", "0.5", "1e999", "123456789012345678901234567890", `"high"`,
+  `"\ud800"`, "[]", "\{}", `{"a":1,"a":2}`, "[".repeat(300) + "]".repeat(300),
+]
+
+pub type Junk = Int where 0 <= it < junk.size
+
+pub type Saved =
+  | nothing
+  | sound(Percent, Column)
+  | short_line(Row)
+  | long_line
+  | junk_column(Row, Junk)
+  | junk_line(Junk)
+  | junk_score(Junk)
+  | junk_entry(Junk)
+
+fn text_of(saved: Saved) -> Text? {
+  line = List.filled(rows, 20)
+  match saved {
+    :nothing => none
+    :sound(percent, column) => entry("{percent}", List.filled(rows, Int(column)))
+    :short_line(size) => entry("50", line[..size])
+    :long_line => entry("50", line + [20])
+    :junk_column(row, kind) => {
+      var columns = line.map(column => "{column}")
+      columns[row] = junk[kind]
+      `{"percent":50,"columns":[` + columns.join(",") + "]}"
+    }
+    :junk_line(kind) => `{"percent":50,"columns":` + junk[kind] + "}"
+    :junk_score(kind) => entry(junk[kind], line)
+    :junk_entry(kind) => junk[kind]
+  }
+}
+
+// `saved` says what there is for each mountain, in their order.
+pub fn logbook_of(saved: [Saved]) -> Text {
+  members = Peak.all.filter_map(peak => text_of(saved[Int(peak)]).map(text => json.quote(peak.name) + ":" + text))
+  `{"entries":{` + members.join(",") + "}}"
+}
