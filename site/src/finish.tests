@@ -340,3 +340,44 @@ test "in any window, the button is in view, covers nothing, and doesn't move the
     }
   }
 }
+
+// Taps a point of the unscrolled window, whatever is there.
+fn tap_at(tab: BrowserTab, x: F64, y: F64) {
+  tab.finger_down(css("body"), x, y)
+  tab.finger_up()
+}
+
+test "a second tap where Start digging was leaves the crew digging, and the button still works" {
+  set_time_limit(3m)
+  (width, height) = each((390, 844), (667, 375), (1280, 800))
+  tab = open_saved(48, first_line())
+  tab.resize(width, height)
+  if each(true, false) {
+    tab.click("Rework best trail")
+    tab.press("d")
+  }
+
+  box = tab.bounding_box("Start digging")
+  (right, bottom) = (box.width - 4.0, box.height - 4.0)
+  for (x, y) in [
+    (box.width - 20.0, box.height / 2.0),
+    (box.width / 2.0, box.height / 2.0),
+    (4.0, 4.0),
+    (right, 4.0),
+    (4.0, bottom),
+    (right, bottom),
+  ] {
+    tab.press("r")
+    for _ in 0..2 {
+      wait(1s)
+      tap_at(tab, box.x + x, box.y + y)
+    }
+
+    expect steps_dug(tab) <= 40 and tab.is_enabled("Turn")
+    expect is_in_view(tab.bounding_box(label), width, height)
+  }
+
+  wait(1s)
+  tab.tap(label)
+  expect tab.is_visible("The trail is open!")
+}
