@@ -381,3 +381,33 @@ test "a second tap where Start digging was leaves the crew digging, and the butt
   tab.tap(label)
   expect tab.is_visible("The trail is open!")
 }
+
+// A browser gives a tap that just misses a button to that button.
+fn within_a_finger_of(box: BoundingBox) -> BoundingBox {
+  BoundingBox {
+    x: box.x - 16.0,
+    y: box.y - 16.0,
+    width: box.width + 32.0,
+    height: box.height + 32.0,
+  }
+}
+
+test "in any window, no control but Turn comes to where a tap could have started the crew" {
+  set_time_limit(4m)
+  tab = open_saved(48, first_line(), is_touch: each(false, true))
+  if each(false, true) {
+    tab.click("Rework best trail")
+    tab.press("d")
+  }
+
+  for (width, height) in window_sizes(more_widths: [540], more_heights: [1024]) {
+    tab.resize(width, height)
+    tab.press("r")
+    starts = [within_a_finger_of(tab.bounding_box("Start digging")), tab.bounding_box(css(canvas))]
+    tab.press("space")
+    turn = tab.bounding_box("Turn")
+    for control in tab.bounding_boxes(css("button, a, label, input")) {
+      expect control == turn or not starts.any(start => start.overlaps(control))
+    }
+  }
+}

@@ -8,8 +8,9 @@ import ./rules/slopes { season_on }
 pub const canvas = "#mountain"
 
 // With two frames to each of the crew's steps, a whole game is quick and its timing is exact.
-pub fn open_game() -> BrowserTab {
+pub fn open_game(is_touch: Bool = false) -> BrowserTab {
   tab = open_blank_tab()
+  if is_touch { tab.add_touch_screen() }
   tab.set_frame_rate(10)
   tab.visit("/")
   tab
@@ -156,8 +157,8 @@ pub fn logbook_with(percent: Int, columns: [Int]) -> Text {
   `{"entries":{"larch":{"percent":` + "{percent}" + `,"columns":[` + line + `]}}}`
 }
 
-pub fn open_saved(percent: Int, columns: [Int]) -> BrowserTab {
-  tab = open_game()
+pub fn open_saved(percent: Int, columns: [Int], is_touch: Bool = false) -> BrowserTab {
+  tab = open_game(is_touch: is_touch)
   tab.store(:local, "logbook", logbook_with(percent, columns))
   tab.reload()
   tab
