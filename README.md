@@ -45,7 +45,8 @@ These are the choices that SPEC.md left open.
 - What's dug stays dug, and taps that are waiting make their hairpins first. Then each step goes toward the dashed line's step in the next row, so a crew that has met the line keeps to it. One that never meets it ends wherever it reaches the top row.
 - The summit looks as it would if the same trail had been tapped out, with only the last stones still rolling. The skipped digging makes no sound. The stones, the season, the report and the logbook are those of any climb.
 - A saved line that no crew could have dug is still dashed in, so it can be finished on. The trail stays unbroken and on the mountain all the same: where the line jumps, goes straight up or goes into the sky, the crew leaves it and heads for it again. If the line's next step is straight above the crew, they keep their heading.
-- The button is beside Turn, and smaller. In a window so low that Turn may be below the fold, it takes the place of the game's title for the climb. Either way, the mountain keeps its size and its place.
+- The button is above Turn, beside the mountain's name. Where the panel is below the mountain, as on an upright phone, or the window is under 240 pixels high, it takes the place of the game's title for the climb. Either way, it's in view, and the mountain keeps its size and its place.
+- On an unscrolled page, a tap where Start digging just was turns the crew or does nothing. It never ends or restarts the climb.
 
 ## Limits
 

@@ -36,6 +36,9 @@ body {
   outline: none;
 }
 
+/* The page is centered, and a shorter panel mustn't move things under the finger that started. */
+.game:has(.stage) { min-height: min(100dvh, 50rem) }
+
 .game > header {
   grid-area: header;
   display: flex;
@@ -136,9 +139,10 @@ button { touch-action: manipulation }
 button.big { min-height: 52px; font-size: 1.1rem; font-weight: 700 }
 button.primary { background: var(--gold); color: #2a1c08 }
 
-.steering { display: flex; gap: 10px }
-.steering .big { flex: 1 }
-.finish { width: 8.5rem; height: auto; padding-inline: 10px; font-size: 0.875rem; line-height: 1.2; white-space: normal; text-align: start }
+/* Finish keeps well above Start digging's place, where the next tap is meant for Turn. */
+.steering { display: grid; grid-template-columns: 1fr auto; row-gap: 14px }
+.steering :is(progress, .big) { grid-column: 1 / -1 }
+.finish { grid-area: 1 / 2; align-self: center; margin-block: -8px; width: 8rem; height: auto; padding-inline: 10px; font-size: 0.875rem; line-height: 1.2; white-space: normal; text-align: start }
 
 progress { width: 100%; background: var(--seam) }
 progress::-webkit-progress-bar { background: var(--seam) }
@@ -313,13 +317,11 @@ i.hiker { width: 12px; height: 12px; border-radius: 6px }
   .maps { position: static; width: 100% }
 }
 
-/* Where Turn's row may be below the fold, Finish takes the title's place, since the mountain can't
-   give way. Above the panel, the mountain is up to 125vw tall. */
-@media (height < 240px),
-  (max-width: 760px) and (orientation: portrait) and (height < min(125vw + 170px, 850px)),
-  (width < 640px) and (height < min(125vw + 170px, 850px)) {
+/* Where the panel is below the mountain or the fold, Finish takes the title's place, since the
+   mountain can't give way. */
+@media (max-width: 760px) and (orientation: portrait), (width < 640px), (height < 240px) {
   .game:has(.finish) { position: relative }
   .game:has(.finish) h1 { opacity: 0 }
   .panel:has(.finish) { position: static }
-  .finish { position: absolute; grid-area: header; inset: 0 auto auto 0; width: auto }
+  .finish { position: absolute; grid-area: header; inset: 0 auto auto 0; align-self: start; margin: 0; width: auto; max-width: calc(100% - 6rem) }
 }

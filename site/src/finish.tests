@@ -368,11 +368,10 @@ test "a second tap where Start digging was leaves the crew digging, and the butt
     (right, bottom),
   ] {
     tab.press("r")
-    for _ in 0..2 {
-      wait(1s)
-      tap_at(tab, box.x + x, box.y + y)
-    }
-
+    wait(1s)
+    tab.tap("Start digging")
+    wait(1s)
+    tap_at(tab, box.x + x, box.y + y)
     expect steps_dug(tab) <= 40 and tab.is_enabled("Turn")
     expect is_in_view(tab.bounding_box(label), width, height)
   }

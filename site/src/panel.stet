@@ -42,11 +42,13 @@ pub view Trailhead() {
 pub view Worksite() {
   live climbed = game.progress.floor().to_int_clamped(0, top_row)
 
-  <h2>
-    if game.phase == :summit { "Summit!" } else { {game.peak.title} }
-  </h2>
-  <progress aria-label="Height climbed" max={top_row} value={@climbed}></progress>
-  if game.phase == :waiting { <StartButton/> } else { <Steering/> }
+  <div class="steering">
+    <h2>
+      if game.phase == :summit { "Summit!" } else { {game.peak.title} }
+    </h2>
+    <progress aria-label="Height climbed" max={top_row} value={@climbed}></progress>
+    if game.phase == :waiting { <StartButton/> } else { <Steering/> }
+  </div>
   <dl class="figures">
     <div><dt>"Steps dug"</dt><dd>"{@climbed + 1} of {top_row + 1}"</dd></div>
     <div><dt>"Hairpins"</dt><dd>{game.climb.trail.hairpins()}</dd></div>
@@ -64,20 +66,18 @@ pub view Worksite() {
 }
 
 view Steering() {
-  <div class="steering">
-    <button
-      class="primary big"
-      disabled={game.phase == :summit or game.is_paused}
-      on.click={game.turn()}
-    >
-      <Icon name={icons.arrow_left_right}/>"Turn"
+  <button
+    class="primary big"
+    disabled={game.phase == :summit or game.is_paused}
+    on.click={game.turn()}
+  >
+    <Icon name={icons.arrow_left_right}/>"Turn"
+  </button>
+  if game.dashed_line is not none {
+    <button class="finish" disabled={game.is_paused} on.click={game.finish_on_dashed_line()}>
+      <Icon name={icons.flag}/>"Finish on the dashed line"
     </button>
-    if game.dashed_line is not none {
-      <button class="finish" disabled={game.is_paused} on.click={game.finish_on_dashed_line()}>
-        <Icon name={icons.flag}/>"Finish on the dashed line"
-      </button>
-    }
-  </div>
+  }
 }
 
 pub view Summer(outcome: Outcome, day: Day) {

@@ -46,6 +46,8 @@ fn text_of(saved: Saved) -> Text? {
 
 // `saved` says what there is for each mountain, in their order.
 pub fn logbook_of(saved: [Saved]) -> Text {
-  members = Peak.all.filter_map(peak => text_of(saved[Int(peak)]).map(text => json.quote(peak.name) + ":" + text))
+  members = Peak.all.filter_map(
+    peak => text_of(saved[Int(peak)]).map(text => json.quote(peak.name) + ":" + text)
+  )
   `{"entries":{` + members.join(",") + "}}"
 }
