@@ -18,18 +18,19 @@ await withTab(flags, async tab => {
     assert(await becomesTrue(async () => await pictures() === expected), `wrong picture: ${where}`);
   }
 
-  async function reset() {
+  // The browser gives the canvases back, blank, about half a second after this returns.
+  async function loseGraphics() {
     await tab.run(() => {
-      window.hasReset = false;
-      addEventListener("contextrestored", () => hasReset = true, { capture: true, once: true });
+      window.isLost = false;
+      addEventListener("contextlost", () => isLost = true, { capture: true, once: true });
     });
     await tab.sendToBrowser("Browser.crashGpuProcess");
-    assert(await becomesTrue(() => tab.run(() => hasReset)), "no canvas was reset");
+    assert(await becomesTrue(() => tab.run(() => isLost)), "no canvas was lost");
   }
 
   async function expectToOutlastReset(where) {
     const before = await pictures();
-    await reset();
+    await loseGraphics();
     await expectPictures(before, where);
   }
 
@@ -57,4 +58,33 @@ await withTab(flags, async tab => {
 
   await tab.click("Next mountain");
   await expectPictures(marmot, "a mountain that was shown before the resets");
+
+  // Every other screen. The clock is held, so nothing but the reset can have one drawn again.
+  await tab.click("Larch Knob");
+  await expectToOutlastReset("the trailhead");
+  const trailhead = await pictures();
+  await tab.click("Rework best trail");
+  const report = await pictures();
+  await tab.press("d");
+  await expectToOutlastReset("the waiting crew");
+  await tab.start();
+  await expectToOutlastReset("a climb");
+  await tab.press("f");
+  await expectToOutlastReset("the summit");
+  await tab.playToSeason();
+  await expectToOutlastReset("the season");
+  await tab.press("s");
+  await tab.press("r");
+
+  // A canvas that appears during a reset is never told of it, but the mountain's painting is lost.
+  for (const [label, expected] of [
+    ["Marmot Ridge", marmot],
+    ["Larch Knob", trailhead],
+    ["Rework best trail", report],
+    ["Try again", trailhead],
+  ]) {
+    await loseGraphics();
+    await tab.click(label);
+    await expectPictures(expected, `${label} during a reset`);
+  }
 });
