@@ -8,6 +8,7 @@ It's written in Stet, whose pages are experimental. It has only been tried in Ch
 
     stet run --watch    # serves it at http://127.0.0.1:8080
     stet test           # runs the tests, of which the page's need Chromium
+    stet test --scripts # also runs the scripts in site/test
     stet prove          # proves the claims
     stet release        # writes the site to site/dist
 
@@ -25,6 +26,7 @@ These are the choices that SPEC.md left open.
 - The report blames your own stones if they buried more steps than were lost in the season. Stones from a gully count against the shortcuts.
 - In any window of at least 640 by 360, the report's maps are side by side, the same size and at least 200 pixels wide, and the score and the chosen bend's buttons show without scrolling. In no window do the zoom buttons lie over a map. The report's key names the hikers' tracks, the gullies and the chosen bend as well as the trail's colors.
 - A mountain whose saved score or line can't be read has no best, and its next trail becomes its best. That goes for a score that isn't a whole number from 0 to 100, and for a line with the wrong number of rows or a column off the grid. Every other mountain keeps its score and its line.
+- If the browser resets its graphics, every picture comes back by itself once the browser has recovered, just as it would have been.
 - Nothing is left to luck: the same turns on the same mountain give the same score.
 
 ### Reworking a trail
@@ -112,6 +114,8 @@ Besides the parts named above, tests cover that no hiker finds their whole walk 
 A finish on any line, sound or damaged, is also compared with a plain model, and with the same trail tapped out by hand.
 
 Page tests play whole games in Chromium. They try the mouse, touch, the keys, the help, pausing, reloading, picking a bend, reworking, going back, finishing on the dashed line, and windows from 320 by 240 pixels up. They read back the figures, and sample the colors of the trail, the stones, the gullies and the chosen bend on the canvas.
+
+Scripts in site/test play the built site in a Chromium of their own. They crash its GPU process on each screen, and expect the same pictures back, pixel for pixel.
 
 The scenery, the moving figures, the way that they face and the rain were only checked by eye. The sounds are played in the tests, but nobody has listened to them.
 

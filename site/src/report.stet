@@ -12,7 +12,8 @@ import ./picture/map {
   bend_color, closest_bend, draw_survey, gully_bank_color, gully_color, track_color,
 }
 import ./picture/mountain
-import ./picture/pen { Pen, pen_for, wash }
+import ./picture/pen { Pen, wash }
+import ./picture/resets { lasting_pen_for }
 import ./rules/bends { Bend }
 import ./rules/hikers { Kind }
 import ./rules/score { Score, corners_cut, star_scores, stars_for, worst_harm }
@@ -56,7 +57,7 @@ view Map(
   var pointers = Pointers()
 
   task draw {
-    restart on @pen, survey, chosen
+    restart on @pen, resets.wiped_canvases, survey, chosen
 
     if @pen is some(pen) { draw_map(pen, survey, chosen) }
   }
@@ -80,7 +81,7 @@ view Map(
         id={id}
         role="img"
         aria-label="{title}: {survey.score.percent()}% of the trail is in use"
-        on.mount={@pen = pen_for(element)}
+        on.mount={@pen = lasting_pen_for(element)}
         on.pointerdown={if event.button == 0 { @pointers.press(in_window(event)) }}
       ></canvas>
     </Zoomable>

@@ -5,7 +5,8 @@ import ./game
 import ./picture/climbing { draw_climb }
 import ./picture/mountain
 import ./picture/path { draw_old_line }
-import ./picture/pen { Pen, pen_for }
+import ./picture/pen { Pen }
+import ./picture/resets { lasting_pen_for }
 import ./picture/summer { draw_day }
 import ./rules/season { month_names }
 
@@ -13,7 +14,13 @@ pub view Stage() {
   var pen: Pen? = none
 
   task draw {
-    restart on @pen, game.peak, game.progress, game.climb.turns_owed, game.day, game.logbook
+    restart on @pen,
+      resets.wiped_canvases,
+      game.peak,
+      game.progress,
+      game.climb.turns_owed,
+      game.day,
+      game.logbook
 
     if @pen is some(pen) { draw_frame(pen) }
   }
@@ -24,7 +31,7 @@ pub view Stage() {
       id="mountain"
       role="img"
       aria-label={description()}
-      on.mount={@pen = pen_for(element)}
+      on.mount={@pen = lasting_pen_for(element)}
       on.pointerdown={if event.button == 0 { game.turn() }}
     ></canvas>
     if game.phase is :ready | :waiting { <p class="caption">"Tap the mountain to start"</p> }

@@ -8,6 +8,7 @@ import ./backdrop
 import ./layout { Point, column_width, foot, point_of, row_height, width }
 import ./moods { Mood, mood_of }
 import ./pen { Pen, line, outline, oval, pen_for, polygon, wash }
+import ./resets
 
 var paintings = Map<Peak, HTMLCanvasElement>()
 
@@ -19,7 +20,18 @@ pub fn draw(pen: Pen, peak: Peak) {
 fn paint(peak: Peak) -> HTMLCanvasElement {
   canvas = document.create_element("canvas")
   if pen_for(canvas) is some(pen) { draw_scene(pen, peak) }
+  forget_after_reset(canvas)
   canvas
+}
+
+// A reset wipes the paintings too, so the first one that hears of it has them all painted afresh.
+action forget_after_reset(painting: HTMLCanvasElement) {
+  overlap if running
+
+  await painting.next_contextrestored()
+  @paintings.clear()
+  resets.note_wiped_canvas()
+  forget_after_reset.stop()
 }
 
 fn draw_scene(pen: Pen, peak: Peak) {
