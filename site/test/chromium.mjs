@@ -110,6 +110,21 @@ class Tab {
     return result.value;
   }
 
+  // Saves a best trail that has hairpins in these rows, as another tab would.
+  async saveBest(mountain, percent, hairpins) {
+    const columns = [26];
+    for (let row = 0, heading = 1; row < 155; row++) {
+      if (hairpins.includes(row)) heading = -heading;
+      columns.push(columns[row] + heading);
+    }
+
+    await this.run(text => {
+      localStorage.logbook = text;
+      dispatchEvent(new StorageEvent("storage", { key: "logbook", storageArea: localStorage }));
+    }, JSON.stringify({ entries: { [mountain]: { percent, columns } } }));
+    await this.settle();
+  }
+
   passFrames(count, milliseconds) {
     return this.run((...values) => passFrames(...values), count, milliseconds);
   }
