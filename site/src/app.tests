@@ -1,6 +1,7 @@
 import test_tabs { BrowserTab, css, wait }
 import ./playing {
-  canvas, color_at, dig_to, figure, open_game, play_to_season, steps_dug, tread, window_sizes,
+  canvas, color_at, dig_to, figure, news, open_game, play_to_season, results, steps_dug, tread,
+  turn_at, window_sizes,
 }
 
 with test_tabs
@@ -149,6 +150,21 @@ test "in any window, the maps are side by side, big enough to read and clear of 
   play_to_season(tab, [])
   tab.press("s")
   for (width, height) in window_sizes(more_widths: [959, 960], more_heights: [359, 360, 479, 480]) {
+    tab.resize(width, height)
+    check_report(tab, width, height)
+  }
+}
+
+test "a reworked trail's score and bend buttons are in view in a low or squarish window" {
+  set_time_limit(3m)
+  tab = open_game(is_touch: each(false, true))
+  play_to_season(tab, [8, 16, 25])
+  for key in ["s", "d", "space"] { tab.press(key) }
+  turn_at(tab, 45)
+  wait(26s)
+  tab.press("s")
+  expect results(tab)[0] == "62%" and news(tab) == ["Up from 48%", "New best"]
+  for (width, height) in [(640, 360), (640, 640), (700, 700), (640, 712)] {
     tab.resize(width, height)
     check_report(tab, width, height)
   }
