@@ -1,7 +1,7 @@
 import test_tabs { BrowserTab, css, wait }
 import ./playing {
-  canvas, color_at, dig_to, figure, news, open_game, play_to_season, results, steps_dug, tread,
-  turn_at, window_sizes,
+  bend_cost, canvas, color_at, dig_to, figure, news, open_game, play_to_season, results, steps_dug,
+  tread, turn_at, window_sizes,
 }
 
 with test_tabs
@@ -167,6 +167,31 @@ test "a reworked trail's score and bend buttons are in view in a low or squarish
   for (width, height) in [(640, 360), (640, 640), (700, 700), (640, 712)] {
     tab.resize(width, height)
     check_report(tab, width, height)
+  }
+}
+
+// It has the longest mountain's name, both badges, and a bend that cost steps.
+fn open_fullest_report(is_touch: Bool) -> BrowserTab {
+  tab = open_game(is_touch: is_touch)
+  tab.click(css("label", showing: "Old Rattlebones"))
+  play_to_season(tab, [])
+  for key in ["s", "d", "space"] { tab.press(key) }
+  turn_at(tab, 63)
+  wait(22s)
+  tab.press("s")
+  expect news(tab).size == 2 and bend_cost(tab).contains("bypassed")
+  tab
+}
+
+// The heights are close enough together that no shape of window is missed.
+test "the fullest report fits any window from 640 by 360 up, by mouse or touch" {
+  set_time_limit(4m)
+  tab = open_fullest_report(each(false, true))
+  for width in [640, 700, 760, 761, 960] {
+    for height in [360, 479, 480, 560, 640, 700, 760, 799, 800, 900] {
+      tab.resize(width, height)
+      check_report(tab, width, height)
+    }
   }
 }
 
