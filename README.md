@@ -24,7 +24,7 @@ These are the choices that SPEC.md left open.
 - Each month's storm deepens the ground that three or more hikers have crossed, to 90 cm at most. A gully of 30 cm sheds stones, and washes out the trail at its foot.
 - A step is still in use if it isn't buried or washed out, and more than half of September's hikers walked on it. The score is the share of such steps, and 55%, 65% and 80% each earn a star.
 - The report blames your own stones if they buried more steps than were lost in the season. Stones from a gully count against the shortcuts.
-- In any window of at least 640 by 360, the report's maps are side by side, the same size and at least 200 pixels wide, and the score and the chosen bend's buttons show without scrolling. In no window do the zoom buttons lie over a map. The report's key names the hikers' tracks, the gullies and the chosen bend as well as the trail's colors.
+- In any window of at least 640 by 360, the report's maps are side by side, the same size and at least 200 pixels wide, and the score and the chosen bend's buttons show without scrolling, by mouse or by touch. In no window do the zoom buttons lie over a map. The report's key names the hikers' tracks, the gullies and the chosen bend as well as the trail's colors.
 - A mountain whose saved score or line can't be read has no best, and its next trail becomes its best. That goes for a score that isn't a whole number from 0 to 100, and for a line with the wrong number of rows or a column off the grid. Every other mountain keeps its score and its line.
 - If the browser resets its graphics, every picture comes back by itself once the browser has recovered, just as it would have been.
 - Nothing is left to luck: the same turns on the same mountain give the same score.

@@ -272,33 +272,22 @@ i.hiker { width: 12px; height: 12px; border-radius: 6px }
 
 @container (width < 290px) {
   .bend p { min-height: 3lh; font-size: 0.875rem; line-height: 1.3 }
+  .bend button { padding-inline: 0; font-size: 0.875rem }
   .bend .row { gap: 4px }
-  .bend .row button { padding-inline: 0; font-size: 0.8rem }
+  .bend .row button { font-size: 0.8rem }
   .bend .row svg { display: none }
 }
 
 .stars { display: inline-flex; gap: 2px; color: #ffffff50 }
 .stars .won { color: var(--gold); fill: var(--gold) }
 
-/* In a small window the report's panel gives way to the maps, which stay in view as it scrolls.
-   There's no room for the zoom buttons beside a caption, so they go below. */
+/* In a small window there's no room for the zoom buttons beside a caption, so they go below. */
 @media (width < 960px), (height < 480px) {
-  :where(.game:has(.maps)) h1 { font-size: 1.1rem }
-  .game:where(:has(.maps)) { grid-template-columns: auto minmax(0, 340px); gap: 10px 14px; padding: 10px }
-  .maps { position: sticky; top: 10px; width: min((100dvh - 80px) * 1.6, 64vw); gap: 6px }
+  .maps { gap: 6px }
   .maps figcaption { font-size: 0.75rem }
   .maps figcaption b { font-size: 1.05rem }
   .maps .zoomable-buttons { position: static; justify-content: end; margin-top: 6px }
-}
-
-/* In a low window, the score leaves room for the chosen bend and its buttons. */
-@media (height < 480px) {
-  .panel:has(.verdict) { gap: 8px }
-  .verdict h2 { font-size: 0.875rem }
-  .verdict h2 b { font-size: 2.6rem }
-  .rating { gap: 2px 6px; margin-top: 4px; font-size: 0.8rem }
-  .rating svg { width: 18px; height: 18px }
-  .bend { gap: 4px; padding: 6px }
+  .rating .badge { font-size: 0.8rem }
 }
 
 /* With no room beside the panel, the mountain goes above it, and still has to fit the window. */
@@ -314,7 +303,39 @@ i.hiker { width: 12px; height: 12px; border-radius: 6px }
   .game > header { align-items: center }
   h1 { font-size: 1.3rem }
   .stage { position: relative; top: 0; justify-self: center }
-  .maps { position: static; width: 100% }
+  .maps { width: 100% }
+}
+
+/* In a small window the report's panel gives way to the maps, which stay in view as it scrolls.
+   That goes for an upright one too, if it's too low for the bend's buttons to be below the maps. */
+@media (760px < width < 960px),
+  (640px <= width <= 760px) and (height < 800px),
+  (width >= 960px) and (height < 480px) {
+  .game:has(.maps) {
+    grid-template: "stage header" auto "stage panel" 1fr / auto minmax(0, 340px);
+    gap: 10px 14px;
+    padding: 10px;
+  }
+
+  .game:has(.maps) h1 { font-size: 1.1rem }
+  .maps { position: sticky; top: 10px; width: min((100dvh - 80px) * 1.6, 64vw) }
+}
+
+/* In a low window, the score leaves room for the chosen bend and its buttons. */
+@media (height < 480px) {
+  .panel:has(.verdict) { gap: 8px }
+  .verdict h2 { font-size: 0.875rem }
+  .verdict h2 b { font-size: 2.6rem }
+  .rating { gap: 2px 6px; margin-top: 4px; font-size: 0.8rem }
+  .rating svg { width: 18px; height: 18px }
+  .bend { gap: 4px; padding: 6px }
+}
+
+/* In the lowest, a touch screen's taller buttons need some of the title's room too. */
+@media (width >= 640px) and (height < 400px) {
+  .game:has(.maps) { row-gap: 2px }
+  .game:has(.maps) h1 { font-size: 0.875rem }
+  .verdict h2 b { font-size: 2rem }
 }
 
 /* Where the panel is below the mountain or the fold, Finish takes the title's place, since the
