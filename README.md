@@ -25,6 +25,7 @@ These are the choices that SPEC.md left open.
 - A step is still in use if it isn't buried or washed out, and more than half of September's hikers walked on it. The score is the share of such steps, and 55%, 65% and 80% each earn a star.
 - The report blames your own stones if they buried more steps than were lost in the season. Stones from a gully count against the shortcuts.
 - In any window of at least 640 by 360, the report's maps are side by side, the same size and at least 200 pixels wide, and the score and the chosen bend's buttons show without scrolling, by mouse or by touch. In no window do the zoom buttons lie over a map. The report's key names the hikers' tracks, the gullies and the chosen bend as well as the trail's colors.
+- No screen scrolls sideways in a window that's at least 320 pixels wide, even where scrollbars take up room.
 - A mountain whose saved score or line can't be read has no best, and its next trail becomes its best. That goes for a score that isn't a whole number from 0 to 100, and for a line with the wrong number of rows or a column off the grid. Every other mountain keeps its score and its line.
 - If the browser resets its graphics, every picture comes back by itself once the browser has recovered, just as it would have been.
 - Nothing is left to luck: the same turns on the same mountain give the same score.
@@ -115,7 +116,7 @@ A finish on any line, sound or damaged, is also compared with a plain model, and
 
 Page tests play whole games in Chromium. They try the mouse, touch, the keys, the help, pausing, reloading, picking a bend, reworking, going back, finishing on the dashed line, and windows from 320 by 240 pixels up. They read back the figures, and sample the colors of the trail, the stones, the gullies and the chosen bend on the canvas.
 
-Scripts in site/test play the built site in a Chromium of their own. They crash its GPU process on each screen, and expect the same pictures back, pixel for pixel.
+Scripts in site/test play the built site in a Chromium of their own. Two crash its GPU process on each screen, and expect the same pictures back, but for the smoothing of a few pixels. The third has scrollbars that take up room, and checks that no screen scrolls sideways.
 
 The scenery, the moving figures, the way that they face and the rain were only checked by eye. The sounds are played in the tests, but nobody has listened to them.
 

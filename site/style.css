@@ -14,8 +14,11 @@
   --seam: #ffffff24;
 }
 
+/* The pictures are sized in vw, which counts a scrollbar's room. The column doesn't grow to fit
+   them, so that room comes out of the game's padding. */
 body {
   display: grid;
+  grid-template-columns: minmax(0, 1fr);
   align-content: center;
   min-height: 100dvh;
   background: radial-gradient(ellipse at 50% 30%, #243a31, var(--night) 75%) fixed var(--night);
