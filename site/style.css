@@ -145,7 +145,7 @@ button.primary { background: var(--gold); color: #2a1c08 }
 /* Finish keeps well above Start digging's place, where the next tap is meant for Turn. */
 .steering { display: grid; grid-template-columns: 1fr auto; row-gap: 14px }
 .steering :is(progress, .big) { grid-column: 1 / -1 }
-.finish { grid-area: 1 / 2; align-self: center; margin-block: -8px; width: 8rem; height: auto; padding-inline: 10px; font-size: 0.875rem; line-height: 1.2; white-space: normal; text-align: start }
+.finish { grid-area: 1 / 2; margin-block: -8px; width: 8rem; height: auto; padding-inline: 10px; font-size: 0.875rem; line-height: 1.2; white-space: normal; text-align: start }
 
 progress { width: 100%; background: var(--seam) }
 progress::-webkit-progress-bar { background: var(--seam) }
@@ -347,5 +347,5 @@ i.hiker { width: 12px; height: 12px; border-radius: 6px }
   .game:has(.finish) { position: relative }
   .game:has(.finish) h1 { opacity: 0 }
   .panel:has(.finish) { position: static }
-  .finish { position: absolute; grid-area: header; inset: 0 auto auto 0; align-self: start; margin: 0; width: auto; max-width: calc(100% - 6rem) }
+  .finish { position: absolute; grid-area: header; inset: 0 auto auto 0; margin: 0; width: auto; max-width: calc(100% - 6rem) }
 }
