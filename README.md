@@ -54,6 +54,9 @@ These are the choices that SPEC.md left open.
 ## Limits
 
 - If the saved text as a whole can't be read, as when it's cut off halfway, the game starts with no bests.
+- Turn ignores a press for half a second after Start digging, which it takes for a double press. Taps on the mountain all count.
+- The letter keys need a Latin keyboard layout. The buttons work with any.
+- High-contrast mode blanks the samples in the color keys.
 
 ## What's proved
 
@@ -114,7 +117,7 @@ Besides the parts named above, tests cover that no hiker finds their whole walk 
 
 A finish on any line, sound or damaged, is also compared with a plain model, and with the same trail tapped out by hand.
 
-Page tests play whole games in Chromium. They try the mouse, touch, the keys, the help, pausing, reloading, picking a bend, reworking, going back, finishing on the dashed line, and windows from 320 by 240 pixels up. They read back the figures, and sample the colors of the trail, the stones, the gullies and the chosen bend on the canvas.
+Page tests play whole games in Chromium. They try the mouse, touch, the keys, the help, pausing, reloading, picking a bend, reworking, going back, finishing on the dashed line, a second tap where the crew was started, damaged bests, and windows from 320 by 240 pixels up. They read back the figures, and sample the colors of the trail, the stones, the gullies and the chosen bend on the canvas.
 
 Scripts in site/test play the built site in a Chromium of their own. Two crash its GPU process on each screen, and expect the same pictures back, but for the smoothing of a few pixels. The third has scrollbars that take up room, and checks that no screen scrolls sideways.
 
