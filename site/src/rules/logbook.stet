@@ -17,7 +17,8 @@ pub fn Logbook.new() -> Logbook { Logbook {} }
 // A saved logbook whose entries haven't been read yet.
 data Unread is Json { entries: Map<Text, json.RawJson> }
 
-// Returns none only if the text can't even be split into entries.
+// Returns none only if the text can't even be split into entries. It's read as a whole first, since
+// that's the form that saved/ records and checks.
 pub fn Logbook.from_text(text: Str) -> Logbook? {
   if json.try_decode<Logbook>(text) is some(sound) { return sound }
   damaged = try json.try_decode<Unread>(text)
