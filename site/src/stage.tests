@@ -2,10 +2,8 @@ import test_tabs { BrowserTab, css, wait }
 import ./playing {
   canvas, color_at, dig_to, fates, figure, open_game, play, play_to_season, shows_stone, tread,
 }
-import ./rules/climb { Climb }
 import ./rules/grid { Spot }
-import ./rules/peaks { Peak }
-import ./rules/slopes { climbed, season_on }
+import ./rules/slopes { climb_of, season_on }
 
 with test_tabs
 
@@ -17,7 +15,7 @@ test "the stones that are counted and drawn are those that the turns dug out" {
   dig_to(tab, 156)
   wait(1s)
 
-  climb = climbed(Climb(Peak.larch.ground(), Peak.larch.seed), presses)
+  climb = climb_of(:larch, presses)
   stones = climb.rockfall.stones
   fallen = stones.count(stone => stone.has_fallen)
   expect 0 < fallen < stones.size - fallen

@@ -2,24 +2,18 @@ import ./grid { Row, all_spots, top_row }
 import ./ground { Cover }
 import ./peaks { Peak, is_on_mountain }
 import ./season { Season }
-import ./slopes { climbed, even_slope, zigzag }
-
-fn climb_on(cover: Cover, presses: [Int]) -> Climb { climbed(Climb(even_slope(cover), 1), presses) }
-
-fn first_columns(climb: Climb, count: Int) -> List<Int> {
-  climb.trail.steps[..count].map(step => Int(step.column))
-}
+import ./slopes { climb_of, climb_on, climbed, even_slope, line_of, start_of, zigzag }
 
 test "each press makes a hairpin" {
-  expect first_columns(climb_on(:meadow, [3, 5]), 8) == [26, 27, 28, 29, 28, 27, 28, 29]
+  expect line_of(climb_on(:meadow, [3, 5]))[..8] == [26, 27, 28, 29, 28, 27, 28, 29]
 }
 
 test "two presses within one step make two hairpins" {
-  expect first_columns(climb_on(:meadow, [3, 3]), 7) == [26, 27, 28, 29, 28, 29, 30]
+  expect line_of(climb_on(:meadow, [3, 3]))[..7] == [26, 27, 28, 29, 28, 29, 30]
 }
 
 test "left alone, the crew turns at the edge of the mountain" {
-  expect first_columns(climb_on(:meadow, []), 28)[23..] == [49, 50, 51, 50, 49]
+  expect line_of(climb_on(:meadow, []))[23..28] == [49, 50, 51, 50, 49]
 }
 
 test "a press at the very edge turns the crew just once" {
@@ -50,18 +44,14 @@ test "stones come to rest on the trail below" {
 
 test "ordinary digging dislodges a stone at about every other step in scree, and fewer in forest" {
   (cover, fewest, most) = each((Cover.scree, 55, 90), (Cover.forest, 5, 28))
-  climb = climbed(Climb(even_slope(cover), each(1, 2, 3)), [])
+  climb = climb_on(cover, [], seed: each(1, 2, 3))
   dug = climb.rockfall.stones.count(stone => not climb.trail.turns_at(stone.path[0].row))
   expect fewest <= dug <= most
 }
 
 test "a climb's stones depend on its seed, and on nothing else but the ground and the turns" {
-  stones = [u64(1), 1, 2].map(seed => climbed(Climb(even_slope(:scree), seed), [9]).rockfall.stones)
+  stones = [u64(1), 1, 2].map(seed => climb_on(:scree, [9], seed: seed).rockfall.stones)
   expect stones[0] == stones[1] and stones[0] != stones[2]
-}
-
-fn climb_of(peak: Peak, presses: [Int]) -> Climb {
-  climbed(Climb(peak.ground(), peak.seed), presses)
 }
 
 fn back_on_larch(presses: [Int], position: Int) -> Climb {
@@ -78,7 +68,7 @@ test "going back keeps the hairpin before the bend, with its stones, even if the
 }
 
 test "going back before the first bend leaves the mountain as it was at the start" {
-  (climb, fresh) = (back_on_larch([1, 9], 0), Climb(Peak.larch.ground(), Peak.larch.seed))
+  (climb, fresh) = (back_on_larch([1, 9], 0), start_of(:larch))
   expect climb.trail == fresh.trail and climb.ground == fresh.ground
   expect climb.rockfall.dislodged() == 0 and climb.turns_owed == 0
 }
@@ -114,7 +104,7 @@ test "however often a trail is reworked, it has the stones and season of one tha
 
 // The crew has reached this row, and any presses there are still waiting.
 fn part_way(peak: Peak, presses: [Int], row: Int) -> Climb {
-  var climb = Climb(peak.ground(), peak.seed)
+  var climb = start_of(peak)
   loop {
     for _ in 0..presses.count(press => press == climb.trail.end().row) { climb.call_turn() }
     if climb.trail.end().row >= row { return climb }
@@ -162,7 +152,7 @@ test "finishing changes nothing once the last step is dug, even with a press wai
 
 // The columns of a finished climb, worked out from the ticket's words.
 fn slow_finish(start: Climb, line: [Column]) -> List<Int> {
-  var columns = start.trail.steps.map(step => Int(step.column)), taps = start.turns_owed
+  var columns = line_of(start), taps = start.turns_owed
   for row in columns.size..rows {
     (before, here) = (columns[row - 2], columns[row - 1])
     wanted = if taps > 0 {
@@ -201,7 +191,7 @@ test "a finish on any line, sound or damaged, matches a plain model and a climb 
     }
 
     climb = finished_on(line, start)
-    expect climb.trail.steps.map(step => Int(step.column)) == slow_finish(start, line)
+    expect line_of(climb) == slow_finish(start, line)
     by_hand = climb_of(peak, climb.trail.hairpin_rows())
     expect climb.ground == by_hand.ground and climb.rockfall == by_hand.rockfall
   }
@@ -210,6 +200,5 @@ test "a finish on any line, sound or damaged, matches a plain model and a climb 
 test "a line that goes straight up, or through the sky, is followed as closely as a trail can" {
   column = each(0, 20, 26, 27, 52)
   (line, start) = (List.filled(rows, Column(column)), part_way(:larch, [], 1))
-  expect finished_on(line, start).trail.steps.map(step => Int(step.column))
-    == slow_finish(start, line)
+  expect line_of(finished_on(line, start)) == slow_finish(start, line)
 }

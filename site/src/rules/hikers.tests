@@ -1,12 +1,11 @@
-import ./climb { Climb }
 import ./grid { Row }
 import ./ground { Cover }
 import ./shortcuts { find_shortcuts }
-import ./slopes { climbed, even_slope, zigzag }
+import ./slopes { climb_on, even_slope, zigzag }
 import ./stones { Rockfall }
 
 fn walk_up(hiker: Hiker, cover: Cover, presses: [Int]) -> Walk {
-  climb = climbed(Climb(even_slope(cover), 1), presses)
+  climb = climb_on(cover, presses)
   hiker.walk(climb.trail, find_shortcuts(climb.ground, Rockfall(), climb.trail))
 }
 
@@ -28,7 +27,7 @@ test "short legs aren't worth cutting" {
 }
 
 test "a shortcut that only ties with the trail isn't taken" {
-  trail = climbed(Climb(even_slope(:meadow), 1), [2]).trail
+  trail = climb_on(:meadow, [2]).trail
   path: List<Spot> = [trail.steps[1], Spot { column: 27, row: 2 }, trail.steps[3]]
   by_trail = Effort { distance: 100, steepness: 10 }
   (steepness, is_taken) = each((29, true), (30, false))
@@ -43,13 +42,13 @@ test "a hiker goes from the trailhead to the summit without a jump" (
 ) {
   rows = presses.map(row => Int(row))
   path = walk_up(typical(kind), :meadow, rows).path
-  trail = climbed(Climb(even_slope(:meadow), 1), rows).trail
+  trail = climb_on(:meadow, rows).trail
   expect (path[0], path[path.size - 1]) == (trail.steps[0], trail.end())
   for i in 1..path.size { expect path[i].below().has(path[i - 1]) }
 }
 
 test "of two shortcuts from one step, a hiker takes the one that saves more by their own measure" {
-  trail = climbed(Climb(even_slope(:meadow), 1), [3]).trail
+  trail = climb_on(:meadow, [3]).trail
   by_trail = Effort { distance: 100, steepness: 100 }
   from_step_2 = find_shortcuts(even_slope(:meadow), Rockfall(), trail).filter(cut => cut.from == 2)
   short = Shortcut { ..from_step_2[0], by_trail, scramble: Effort { distance: 10, steepness: 90 } }

@@ -1,7 +1,6 @@
-import ./climb { Climb }
 import ./hikers { Hiker, Walk }
 import ./peaks { Peak }
-import ./slopes { climbed, good_presses, season_on, zigzag }
+import ./slopes { climb_of, good_presses, season_on, zigzag }
 
 const trailhead = Spot { column: 26, row: 0 }
 
@@ -58,7 +57,7 @@ test "the crew is blamed just if its own stones are on most of the steps that we
   set_time_limit(2m)
   peak = each(Peak.all)
   delay = each(0, 7, 14, 21)
-  climb = climbed(Climb(peak.ground(), peak.seed), zigzag(each(3..=10)).map(row => row + delay))
+  climb = climb_of(peak, zigzag(each(3..=10)).map(row => row + delay))
   september = Season(climb, peak.seed).last_month()
   lost = climb.trail.steps.filter(step => fate_of(step, september) != :in_use)
   under_own_stones = lost.count(

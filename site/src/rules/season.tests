@@ -5,7 +5,7 @@ import ./peaks { Peak }
 import ./rain
 import ./score { Fate, Score }
 import ./shortcuts { find_shortcuts }
-import ./slopes { season_on, zigzag }
+import ./slopes { climb_of, climbed, season_on, zigzag }
 
 test "the same 25 hikers come in a month, whatever trail was built" {
   parties = [zigzag(3), zigzag(20)].map(presses => {
@@ -28,8 +28,8 @@ test "the ground is trampled just where hikers left the trail, and only that is 
 }
 
 test "a season loses none of the crew's stones" {
-  climb = slopes.climbed(Climb(Peak.cinder.ground(), 1), [])
-  stones = Season(climb, 1).last_month().rockfall.stones
+  climb = climb_of(:cinder, [])
+  stones = Season(climb, Peak.cinder.seed).last_month().rockfall.stones
   expect stones.size > climb.rockfall.dislodged()
   expect stones[..climb.rockfall.dislodged()] == climb.rockfall.stones
 }
@@ -45,7 +45,7 @@ fn departures(path: [Spot], trail: Trail) -> List<(Int, Int)> {
 // This goes by the footsteps alone, and by the ground as the month before left it.
 test "all season, every step off the trail is on a way that's cheaper to that hiker" {
   peak = each(Peak.all)
-  climb = slopes.climbed(Climb(peak.ground(), peak.seed), zigzag(each(5, 13)))
+  climb = climb_of(peak, zigzag(each(5, 13)))
   var ground = climb.ground, rockfall = climb.rockfall, checked = 0
   for month in Season(climb, peak.seed).months {
     for walk in month.walks {
@@ -68,7 +68,7 @@ test "all season, every step off the trail is on a way that's cheaper to that hi
 
 test "no stone that the crew or a storm dislodges ever gains height" {
   peak = each(Peak.all)
-  climb = slopes.climbed(Climb(peak.ground(), peak.seed), zigzag(13))
+  climb = climb_of(peak, zigzag(13))
   stages = [(climb.ground, climb.rockfall)]
     + Season(climb, peak.seed).months.map(month => (month.ground, month.rockfall))
   var earlier = 0
@@ -87,7 +87,7 @@ test "whatever the turns, nobody and no stone leaves the mountain, and no walk c
   presses: List<Row>,
 ) {
   set_time_limit(2m)
-  climb = slopes.climbed(Climb(peak.ground(), peak.seed), presses.map(row => Int(row)))
+  climb = climb_of(peak, presses.map(row => Int(row)))
   var ground = climb.ground, rockfall = climb.rockfall
   for month in Season(climb, peak.seed).months {
     whole_trail = effort_of(ground, rockfall, climb.trail.steps)
@@ -114,7 +114,7 @@ fn climb_with_sky_of(cover: Cover, peak: Peak, presses: [Int]) -> Climb {
     real.at(spot)
   })
 
-  slopes.climbed(Climb(ground, peak.seed), presses)
+  climbed(Climb(ground, peak.seed), presses)
 }
 
 fn touches_sky(ground: Ground, path: [Spot]) -> Bool {

@@ -1,12 +1,12 @@
 import ./climb { Climb }
-import ./slopes { climbed, even_slope }
+import ./slopes { climb_on }
 
 fn shortcuts_of(climb: Climb) -> List<Shortcut> {
   find_shortcuts(climb.ground, Rockfall(), climb.trail)
 }
 
 test "a hairpin can be cut straight up from each step that leads to it, and a straight leg can't be" {
-  climb = climbed(Climb(even_slope(:meadow), 1), [4])
+  climb = climb_on(:meadow, [4])
   early = shortcuts_of(climb).filter(cut => cut.to <= 12)
   upright = early.filter(cut => cut.path.all(spot => spot.column == cut.path[0].column))
   expect upright.map(cut => (cut.from, cut.to)) == [(0, 8), (1, 7), (2, 6), (3, 5)]
@@ -16,7 +16,7 @@ test "a hairpin can be cut straight up from each step that leads to it, and a st
 }
 
 test "a shortcut is an unbroken path that touches the trail only at its ends" (presses: List<Row>) {
-  climb = climbed(Climb(even_slope(:meadow), 1), presses.map(row => Int(row)))
+  climb = climb_on(:meadow, presses.map(row => Int(row)))
   steps = climb.trail.steps
   for cut in shortcuts_of(climb) {
     expect cut.path.filter(spot => steps[spot.row] == spot) == [steps[cut.from], steps[cut.to]]
@@ -25,7 +25,7 @@ test "a shortcut is an unbroken path that touches the trail only at its ends" (p
 }
 
 test "a hiker can see a corner that ends 40 rows ahead, but not 41" {
-  cuts = shortcuts_of(climbed(Climb(even_slope(:meadow), 1), []))
+  cuts = shortcuts_of(climb_on(:meadow, []))
   expect cuts.map(cut => cut.to - cut.from).max() == 40
   expect cuts.any(cut => (cut.from, cut.to) == (5, 45))
 }

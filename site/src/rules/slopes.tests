@@ -34,6 +34,17 @@ pub table good_presses(peak: Peak) -> List<Int> {
   :cinder   => [7, 18, 33, 43, 59, 69, 81, 89, 99, 117, 124, 134, 136]
 }
 
-pub fn season_on(peak: Peak, presses: [Int]) -> Season {
-  Season(climbed(Climb(peak.ground(), peak.seed), presses), peak.seed)
+pub fn climb_on(cover: Cover, presses: [Int], seed: u64 = 1) -> Climb {
+  climbed(Climb(even_slope(cover), seed), presses)
 }
+
+pub fn start_of(peak: Peak) -> Climb { Climb(peak.ground(), peak.seed) }
+
+pub fn climb_of(peak: Peak, presses: [Int]) -> Climb { climbed(start_of(peak), presses) }
+
+pub fn season_on(peak: Peak, presses: [Int]) -> Season {
+  Season(climb_of(peak, presses), peak.seed)
+}
+
+// The column of each step.
+pub fn line_of(climb: Climb) -> List<Int> { climb.trail.steps.map(step => Int(step.column)) }

@@ -1,9 +1,9 @@
 import ./peaks { Peak }
-import ./slopes { climbed }
+import ./slopes { climb_of }
 
 test "the surveys begin with an untrodden trail, and gather every shortcut that's taken" {
-  climb = climbed(Climb(Peak.cinder.ground(), 1), [])
-  season = Season(climb, 1)
+  climb = climb_of(:cinder, [])
+  season = Season(climb, Peak.cinder.seed)
   surveys = surveys_of(climb, season)
   expect surveys[0].tracks.is_empty() and surveys[0].rockfall == climb.rockfall
   expect surveys[0].score.steps(:buried)
@@ -17,8 +17,8 @@ test "the surveys begin with an untrodden trail, and gather every shortcut that'
 }
 
 test "each track on the last map is a line that just that many hikers took" {
-  climb = climbed(Climb(Peak.cinder.ground(), 1), [])
-  season = Season(climb, 1)
+  climb = climb_of(:cinder, [])
+  season = Season(climb, Peak.cinder.seed)
   taken = season.months.flat_map(month => month.walks.flat_map(walk => walk.taken))
   tracks = surveys_of(climb, season)[4].tracks
   expect tracks.size > 1

@@ -1,8 +1,7 @@
-import ./climb { Climb }
 import ./grid { Row }
-import ./slopes { climbed, even_slope, zigzag }
+import ./slopes { climb_on, zigzag }
 
-fn trail_of(presses: [Int]) -> Trail { climbed(Climb(even_slope(:forest), 1), presses).trail }
+fn trail_of(presses: [Int]) -> Trail { climb_on(:forest, presses).trail }
 
 test "any trail that a crew digs can be read back from its columns" (presses: List<Row>) {
   trail = trail_of(presses.map(row => Int(row)))
