@@ -1,8 +1,8 @@
 import test_tabs { BrowserTab, css, wait }
-import ./playing {
-  bend_cost, canvas, color_at, dig_to, figure, news, open_game, play_to_season, results, steps_dug,
-  tread, turn_at, window_sizes,
-}
+import ./helpers/pixels { canvas, color_at, tread }
+import ./helpers/playing { dig_to, open_game, play_to_season, turn_at, window_sizes }
+import ./helpers/reading { bend_cost, figure, news, results, steps_dug }
+import ./helpers/trails { first_presses }
 
 with test_tabs
 
@@ -158,7 +158,7 @@ test "in any window, the maps are side by side, big enough to read and clear of 
 test "a reworked trail's score and bend buttons are in view in a low or squarish window" {
   set_time_limit(3m)
   tab = open_game(is_touch: each(false, true))
-  play_to_season(tab, [8, 16, 25])
+  play_to_season(tab, first_presses)
   for key in ["s", "d", "space"] { tab.press(key) }
   turn_at(tab, 45)
   wait(26s)

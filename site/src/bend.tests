@@ -1,5 +1,9 @@
 import test_tabs { BrowserTab, css, wait }
-import ./playing { bend_cost, clear_steps, color_at, expected_fate, open_report, tread }
+import ./helpers/model { expected_fate }
+import ./helpers/pixels { clear_steps, color_at, expected_color }
+import ./helpers/playing { open_report }
+import ./helpers/reading { bend_cost }
+import ./helpers/trails { first_presses }
 import ./rules/bends { bends_of }
 import ./rules/grid { Spot }
 import ./rules/slopes { season_on }
@@ -59,10 +63,9 @@ fn is_ringed(tab: BrowserTab, map: Str, hairpin: Spot) -> Bool {
 
 test "the After map rings the chosen bend, and outlines just its steps without hiding their colors" {
   set_time_limit(3m)
-  season = season_on(:larch, [8, 16, 25])
+  season = season_on(:larch, first_presses)
   (steps, september) = (season.trail.steps, season.last_month())
   bends = bends_of(season.trail, september)
-  colors = [tread, (111, 127, 92), (214, 58, 42), (53, 167, 232)]
   tab = open_report()
   expect is_ringed(tab, "#after", steps[58]) and not is_ringed(tab, "#before", steps[58])
   for _ in 0..2 { tab.click("Higher bend") }
@@ -70,7 +73,8 @@ test "the After map rings the chosen bend, and outlines just its steps without h
 
   // Just above a step is the outline, except near a hairpin, where it may be a leg or the ring.
   for step in clear_steps(season) {
-    expect color_at(tab, "#after", step.column, step.row) == colors[expected_fate(september, step)]
+    expect color_at(tab, "#after", step.column, step.row)
+      == expected_color(expected_fate(september, step))
     if bends.any(bend => (bend.row - step.row).abs() <= 2) { continue }
     is_outlined = color_at(tab, "#after", step.column, step.row, drop: -6) == marker
     expect is_outlined == bends[5].losses.any(loss => loss.row == step.row)

@@ -1,19 +1,14 @@
 // Saved bests that have been damaged, in the page.
 import test_tabs { BrowserTab, css, wait }
-import ./playing {
-  canvas, color_at, improved, improved_line, news, open_game, play_to_season, results,
-}
-import ./rules/saves { entry, junk, logbook_of }
+import ./helpers/pixels { canvas, color_at }
+import ./helpers/playing { open_game, play_to_season }
+import ./helpers/reading { news, results }
+import ./helpers/saving { open_with_entries }
+import ./helpers/trails { first_presses, improved_line, improved_results }
 import ./rules/peaks { Peak }
+import ./rules/saves { entry_text, junk, logbook_of }
 
 with test_tabs
-
-fn open_with(larch: Str, marmot: Str) -> BrowserTab {
-  tab = open_game()
-  tab.store(:local, "logbook", `{"entries":{"larch":` + larch + `,"marmot":` + marmot + "}}")
-  tab.reload()
-  tab
-}
 
 fn listed(tab: BrowserTab) -> List<Text> { tab.texts(css(".peaks label")) }
 
@@ -34,28 +29,29 @@ fn climb(tab: BrowserTab, presses: [Int]) {
 test "a mountain whose saved best is damaged has none, and the other keeps its score and line" {
   set_time_limit(2m)
   line = improved_line()
-  tab = open_with(
-    entry("62", line),
-    each(
-      entry("56", line[..155]),
-      entry("56", line[..70] + [999] + line[71..]),
-      entry("140", line),
-      entry(`"high"`, line),
-      "null",
-    ),
+  damaged = each(
+    entry_text("56", line[..155]),
+    entry_text("56", line[..70] + [999] + line[71..]),
+    entry_text("140", line),
+    entry_text(`"high"`, line),
+    "null",
   )
+  tab = open_with_entries([("larch", entry_text("62", line)), ("marmot", damaged)])
   expect listed(tab)[..2] == ["Larch Knob 62%", "Marmot Ridge"] and shows_better_trail(tab)
   choose(tab, "Marmot Ridge")
   expect not shows_better_trail(tab) and not tab.is_visible("Rework best trail")
   choose(tab, "Larch Knob")
   tab.click("Rework best trail")
-  expect results(tab) == improved
+  expect results(tab) == improved_results
 }
 
 test "a sound best outlasts later saves, and the damaged mountain's next trail is its best" {
   set_time_limit(3m)
-  tab = open_with(entry("62", improved_line()), entry("56", improved_line()[..155]))
-  climb(tab, [8, 16, 25])
+  tab = open_with_entries([
+    ("larch", entry_text("62", improved_line())),
+    ("marmot", entry_text("56", improved_line()[..155])),
+  ])
+  climb(tab, first_presses)
   expect results(tab)[0] == "48%" and news(tab).is_empty()
   tab.click("Next mountain")
   climb(tab, [])
@@ -71,9 +67,12 @@ test "a sound best outlasts later saves, and the damaged mountain's next trail i
 
 test "damage to the first mountain spares the next, and only a text that's cut off loses both" {
   set_time_limit(3m)
-  tab = open_with(entry("62", improved_line()[..2]), entry("56", improved_line()))
+  tab = open_with_entries([
+    ("larch", entry_text("62", improved_line()[..2])),
+    ("marmot", entry_text("56", improved_line())),
+  ])
   expect listed(tab)[..2] == ["Larch Knob", "Marmot Ridge 56%"]
-  climb(tab, [8, 16, 25])
+  climb(tab, first_presses)
   tab.reload()
   expect listed(tab)[..2] == ["Larch Knob 48%", "Marmot Ridge 56%"]
 
@@ -81,7 +80,7 @@ test "damage to the first mountain spares the next, and only a text that's cut o
   tab.store(:local, "logbook", text.first_bytes(text.size / 2))
   tab.reload()
   expect listed(tab)[..2] == ["Larch Knob", "Marmot Ridge"]
-  climb(tab, [8, 16, 25])
+  climb(tab, first_presses)
   tab.reload()
   expect listed(tab)[..2] == ["Larch Knob 48%", "Marmot Ridge"]
 }

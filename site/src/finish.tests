@@ -1,19 +1,20 @@
 // Finishing a climb on the dashed line, in the page.
 import test_tabs { BoundingBox, BrowserTab, css, open_tab, role, wait }
-import ./playing {
-  bend_cost, canvas, clear_steps, color_at, dig_to, expected_fates, fates, figure, first_results,
-  improved, improved_line, is_waiting_at_row_25, listed_best, logbook_with, news, open_game,
-  open_report, open_saved, play, results, shows_stone, steps_dug, tread, turn_at, window_sizes,
+import ./helpers/model { expected_fates }
+import ./helpers/pixels { canvas, clear_steps, color_at, shows_stone, tread }
+import ./helpers/playing { dig_to, open_game, open_report, play, turn_at, window_sizes }
+import ./helpers/reading {
+  bend_cost, fates, figure, is_waiting_at_row_25, listed_best, news, results, steps_dug,
 }
-import ./rules/slopes { season_on, zigzag }
+import ./helpers/saving { open_saved, save_best }
+import ./helpers/trails {
+  first_line, first_presses, first_results, improved_line, improved_results,
+}
+import ./rules/slopes { climb_of, line_of, season_on, zigzag }
 
 with test_tabs
 
 const label = "Finish on the dashed line"
-
-fn first_line() -> List<Int> {
-  season_on(:larch, [8, 16, 25]).trail.steps.map(step => Int(step.column))
-}
 
 // The first trail's report, with no wait for it to be dug.
 fn open_first_report() -> BrowserTab {
@@ -54,7 +55,7 @@ fn check_trail(tab: BrowserTab, hairpins: [Int]) {
   season = season_on(:larch, hairpins)
   expect season.trail.hairpin_rows() == hairpins and is_at_summit(tab, hairpins.size)
   skip_to_report(tab)
-  expect fates(tab) == expected_fates(season, 3).map(count => "{count}")
+  expect fates(tab) == expected_fates(season, 3)
   expect figure(tab, "Dislodged") == "{season.last_month().rockfall.stones.size}"
   for step in clear_steps(season).filter(step => step.row % 4 == 0) {
     expect color_at(tab, "#before", step.column, step.row) == tread
@@ -153,7 +154,7 @@ test "a rework finishes on the old trail, though the best one is different" {
   tab = open_first_report()
 
   // Another tab has done better since.
-  tab.store(:local, "logbook", logbook_with(62, improved_line()))
+  save_best(tab, 62, improved_line())
   start_rework(tab)
   tab.press("f")
   skip_to_report(tab)
@@ -162,7 +163,7 @@ test "a rework finishes on the old trail, though the best one is different" {
   tab.press("space")
   tab.press("f")
   skip_to_report(tab)
-  expect results(tab) == improved and news(tab).is_empty()
+  expect results(tab) == improved_results and news(tab).is_empty()
 }
 
 test "a trail that's finished this way is logged at the summit" {
@@ -183,7 +184,7 @@ test "with no dashed line there's no button, and F changes nothing" {
   set_time_limit(3m)
   tab = open_game()
   tab.press("f")
-  play(tab, [8, 16, 25])
+  play(tab, first_presses)
   finish_at(tab, 30)
   expect steps_dug(tab) < 32 and not tab.is_visible(label)
 
@@ -266,7 +267,7 @@ test "a saved line that jumps can be finished on, and the trail doesn't jump wit
 
 test "at the summit, the skipped trail is drawn, and its lower stones are at rest" {
   set_time_limit(2m)
-  season = season_on(:larch, [8, 16, 25])
+  season = season_on(:larch, first_presses)
   stone = season.months[0].rockfall.stones.first_where(stone => stone.path[0].row == 58)
     else panic("the hairpin dislodged nothing")
   step = clear_steps(season).first_where(step => step.row > 70) else panic("no step is clear")
@@ -282,12 +283,12 @@ test "at the summit, the skipped trail is drawn, and its lower stones are at res
 test "a line that turns at every step can be finished on from the trailhead" {
   set_time_limit(2m)
   season = season_on(:larch, zigzag(1))
-  tab = open_saved(0, season.trail.steps.map(step => Int(step.column)))
+  tab = open_saved(0, line_of(climb_of(:larch, zigzag(1))))
   tab.press("space")
   tab.press("f")
   expect is_at_summit(tab, 154)
   skip_to_report(tab)
-  expect fates(tab) == expected_fates(season, 3).map(count => "{count}")
+  expect fates(tab) == expected_fates(season, 3)
 }
 
 test "the help lists F" {

@@ -1,5 +1,7 @@
 import test_tabs { BrowserTab, css, wait }
-import ./playing { canvas, color_at, open_game, play_to_season }
+import ./helpers/pixels { canvas, color_at }
+import ./helpers/playing { open_game, play_to_season }
+import ./helpers/saving { open_saved, save_best }
 import ./rules/slopes { good_presses }
 
 with test_tabs
@@ -36,10 +38,7 @@ test "a finished trail is kept, though the player doesn't stay for the report" {
   expect listed(tab)[0] == "Larch Knob 98%"
 }
 
-fn saved_best(percent: Int, rows: Int) -> Text {
-  columns = List.filled(rows, "20").join(",")
-  `{"entries":{"larch":{"percent":` + "{percent}" + `,"columns":[` + columns + `]}}}`
-}
+const straight_up = List.filled(156, 20)
 
 fn has_dashes(tab: BrowserTab) -> Bool {
   any row in 0..6 { color_at(tab, canvas, 20, 30 + row).2 > 200 }
@@ -48,7 +47,7 @@ fn has_dashes(tab: BrowserTab) -> Bool {
 test "a best trail from another tab is listed, and dashed on its own mountain alone" {
   tab = open_game()
   expect not has_dashes(tab)
-  tab.store(:local, "logbook", saved_best(66, 156))
+  save_best(tab, 66, straight_up)
   wait(200ms)
   expect listed(tab)[0] == "Larch Knob 66%" and tab.count(css(".peaks .won")) == 2
   expect has_dashes(tab)
@@ -59,7 +58,7 @@ test "a best trail from another tab is listed, and dashed on its own mountain al
 test "the dashed line stays for the climb, and is put away at the summit" {
   set_time_limit(2m)
   tab = open_game()
-  tab.store(:local, "logbook", saved_best(66, 156))
+  save_best(tab, 66, straight_up)
   tab.click("Start digging")
   wait(30s)
   expect has_dashes(tab)
@@ -68,8 +67,7 @@ test "the dashed line stays for the climb, and is put away at the summit" {
 }
 
 test "a damaged best counts as none" {
-  tab = open_game()
-  tab.store(:local, "logbook", each(saved_best(66, 200), saved_best(101, 156)))
-  tab.reload()
+  (percent, rows) = each((66, 200), (101, 156))
+  tab = open_saved(percent, List.filled(rows, 20))
   expect listed(tab)[0] == "Larch Knob"
 }

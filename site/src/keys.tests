@@ -1,5 +1,6 @@
 import test_tabs { BrowserTab, css, role, wait }
-import ./playing { dig_to, figure, open_game, play_to_season, steps_dug }
+import ./helpers/playing { dig_to, open_game, play_to_season }
+import ./helpers/reading { figure, steps_dug }
 
 with test_tabs
 

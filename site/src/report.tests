@@ -1,9 +1,10 @@
 import test_tabs { BrowserTab, css, in_row, role, wait }
-import ./playing {
-  clear_steps, color_at, expected_fate, expected_fates, fates, figure, open_game, open_report,
-  play_to_season, tread,
-}
+import ./helpers/model { expected_fate, expected_fates, expected_score }
+import ./helpers/pixels { clear_steps, color_at, expected_color, tread }
+import ./helpers/playing { open_game, open_report, play_to_season }
+import ./helpers/reading { fates, figure }
 import ./rules/grid { Spot }
+import ./rules/score { Fate }
 import ./rules/slopes { good_presses, season_on, zigzag }
 
 with test_tabs
@@ -13,13 +14,13 @@ test "the report's figures and both of its maps show what the season did" {
   presses = [10, 30, 44, 47, 50, 70, 95, 110, 130]
   season = season_on(:larch, presses)
   counts = expected_fates(season, 3)
-  expect counts.all(count => count > 0)
+  expect not counts.has("0")
 
   tab = open_game()
   play_to_season(tab, presses)
   tab.click("Skip to the end")
-  expect tab.texts(css(".verdict b")) == ["{counts[0] * 100 / 156}%"]
-  expect fates(tab) == counts.map(count => "{count}")
+  expect tab.texts(css(".verdict b")) == [expected_score(season, 3)]
+  expect fates(tab) == counts
   expect tab.has_text(css(".lead"), "Shortcuts did the most harm.")
 
   stones = season.last_month().rockfall.stones
@@ -37,11 +38,11 @@ test "the report's figures and both of its maps show what the season did" {
     expect figure(tab, kind.label) == (F64(cuts) / F64(total)).to_fixed(1)
   }
 
-  for (fate, color) in [(0, tread), (1, (111, 127, 92)), (3, (53, 167, 232))] {
+  for fate in [Fate.in_use, :bypassed, :washed_out] {
     steps = clear_steps(season).filter(step => expected_fate(season.last_month(), step) == fate)
     for step in [steps[0], steps[steps.size / 2], steps[steps.size - 1]] {
       expect color_at(tab, "#before", step.column, step.row) == tread
-      expect color_at(tab, "#after", step.column, step.row) == color
+      expect color_at(tab, "#after", step.column, step.row) == expected_color(fate)
     }
   }
 

@@ -1,11 +1,15 @@
 // Digging part of a trail again, in the page.
 import test_tabs { BrowserTab, css, role, wait }
-import ./playing {
-  bend_cost, canvas, color_at, dig_to, figure, first_results, improved, improved_line,
-  is_waiting_at_row_25, listed_best, news, open_report, open_saved, play_to_season, results,
-  shows_stone, steps_dug, tread, turn_at, worksite,
+import ./helpers/pixels { canvas, color_at, expected_color, shows_stone, tread }
+import ./helpers/playing { dig_to, open_report, play_to_season, turn_at }
+import ./helpers/reading {
+  bend_cost, figure, is_waiting_at_row_25, listed_best, news, results, steps_dug, worksite,
 }
-import ./rules/slopes { season_on, zigzag }
+import ./helpers/saving { open_saved }
+import ./helpers/trails {
+  first_presses, first_results, improved_line, improved_presses, improved_results,
+}
+import ./rules/slopes { climb_of, line_of, season_on, zigzag }
 
 with test_tabs
 
@@ -26,8 +30,8 @@ test "a bend that's dug again gives the figures of the same trail dug in one go"
   tab.press("space")
   turn_at(tab, 45)
   finish(tab)
-  expect results(tab) == improved and news(tab) == ["Up from 48%", "New best"]
-  expect results(open_report(presses: [8, 16, 25, 45])) == improved
+  expect results(tab) == improved_results and news(tab) == ["Up from 48%", "New best"]
+  expect results(open_report(presses: improved_presses)) == improved_results
 }
 
 test "a click, a touch, Space and the button each start the waiting crew without turning it" {
@@ -80,17 +84,17 @@ fn is_dashed(tab: BrowserTab, presses: [Int]) -> Bool {
 
 test "the waiting crew has the kept trail, its stones at rest, and the old trail dashed in" {
   set_time_limit(3m)
-  season = season_on(:larch, [8, 16, 25])
+  season = season_on(:larch, first_presses)
   stones = season.last_month().rockfall.stones
 
   // The best trail is the one with no taps.
   tab = open_report(presses: [])
   tab.press("r")
-  expect is_dashed(tab, []) and not is_dashed(tab, [8, 16, 25])
-  play_to_season(tab, [8, 16, 25])
+  expect is_dashed(tab, []) and not is_dashed(tab, first_presses)
+  play_to_season(tab, first_presses)
   tab.press("s")
   tab.press("d")
-  expect is_dashed(tab, [8, 16, 25]) and not is_dashed(tab, [])
+  expect is_dashed(tab, first_presses) and not is_dashed(tab, [])
   expect color_at(tab, canvas, 30, 20) == tread and color_at(tab, canvas, 20, 40) != tread
   expect not stones[16..].any(stone => stone.end().row > 40 and shows_stone(tab, stone.end()))
 
@@ -122,7 +126,7 @@ test "a worse trail can be given up for the old one, with its report and maps" {
   expect results(tab) == first_results and news(tab).is_empty()
   expect not tab.is_visible("Keep the old trail") and bend_cost(tab).starts_with("Bend 4 of 8")
   expect color_at(tab, "#before", 12, 68) == tread
-  expect color_at(tab, "#after", 12, 68) == (111, 127, 92)
+  expect color_at(tab, "#after", 12, 68) == expected_color(:bypassed)
   tab.click("Try again")
   expect listed_best(tab) == "Larch Knob 48%"
 }
@@ -189,7 +193,7 @@ test "after a reload, the best trail's report opens at once, and can be reworked
   expect not tab.is_visible("Rework best trail")
   tab.click(css("label", showing: "Larch Knob"))
   tab.click("Rework best trail")
-  expect results(tab) == improved and news(tab).is_empty()
+  expect results(tab) == improved_results and news(tab).is_empty()
   expect not tab.is_visible("Keep the old trail")
 
   // Without the tap at row 45, it's the first trail again.
@@ -205,7 +209,7 @@ test "a trail that's already saved opens with its true figures, and its best isn
   (saved, best) = each((62, "62%"), (90, "90%"), (10, "62%"))
   tab = open_saved(saved, improved_line())
   tab.press_in("Rework best trail", "space")
-  expect results(tab) == improved and news(tab).is_empty()
+  expect results(tab) == improved_results and news(tab).is_empty()
   expect not tab.is_visible("Keep the old trail")
   tab.press("r")
   expect listed_best(tab) == "Larch Knob {best}"
@@ -217,7 +221,7 @@ test "a saved line that jumps can't be reworked, and a fresh climb plays as usua
   columns[70] = columns[69] + 5
   tab = open_saved(62, columns)
   expect listed_best(tab) == "Larch Knob 62%" and not tab.is_visible("Rework best trail")
-  play_to_season(tab, [8, 16, 25])
+  play_to_season(tab, first_presses)
   tab.press("s")
   expect results(tab) == first_results
 }
@@ -257,7 +261,7 @@ test "on a phone, the maps keep their size and the score stays in view as a bend
 
 test "a trail that turns at every step can be reworked from just below the summit" {
   set_time_limit(2m)
-  tab = open_saved(0, season_on(:larch, zigzag(1)).trail.steps.map(step => Int(step.column)))
+  tab = open_saved(0, line_of(climb_of(:larch, zigzag(1))))
   tab.click("Rework best trail")
   before = results(tab)
   tab.point_at(css("#after"), tab.bounding_box(css("#after")).width / 2.0, 20.0)
@@ -276,7 +280,7 @@ test "the best trail opens though the browser's storage is full" {
   tab = open_saved(62, improved_line())
   tab.set_storage_full(true)
   tab.click("Rework best trail")
-  expect results(tab) == improved and not tab.is_visible(role(:alert))
+  expect results(tab) == improved_results and not tab.is_visible(role(:alert))
 }
 
 test "random use of the report and the waiting crew breaks nothing" {

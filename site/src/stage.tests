@@ -1,7 +1,7 @@
 import test_tabs { BrowserTab, css, wait }
-import ./playing {
-  canvas, color_at, dig_to, fates, figure, open_game, play, play_to_season, shows_stone, tread,
-}
+import ./helpers/pixels { canvas, color_at, shows_stone, tread }
+import ./helpers/playing { dig_to, open_game, play, play_to_season }
+import ./helpers/reading { fates, figure }
 import ./rules/grid { Spot }
 import ./rules/slopes { climb_of, season_on }
 

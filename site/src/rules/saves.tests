@@ -4,8 +4,15 @@ import ./grid { Column, Row, rows }
 import ./peaks { Peak }
 import ./score { Percent }
 
-pub fn entry(percent: Str, columns: List<Int>) -> Text {
-  `{"percent":` + percent + `,"columns":` + json.encode(columns) + "}"
+// Each entry is a mountain's name, and the text that's saved for it.
+pub fn logbook_text(entries: [(Text, Text)]) -> Text {
+  `{"entries":{` + entries.map(((name, text)) => json.quote(name) + ":" + text).join(",") + "}}"
+}
+
+pub fn entry_text(percent: Str, line: List<Int>) -> Text { raw_entry(percent, json.encode(line)) }
+
+fn raw_entry(percent: Str, columns: Str) -> Text {
+  `{"percent":` + percent + `,"columns":` + columns + "}"
 }
 
 // None of these is a score, a column, a line or a whole best.
@@ -30,24 +37,23 @@ fn text_of(saved: Saved) -> Text? {
   line = List.filled(rows, 20)
   match saved {
     :nothing => none
-    :sound(percent, column) => entry("{percent}", List.filled(rows, Int(column)))
-    :short_line(size) => entry("50", line[..size])
-    :long_line => entry("50", line + [20])
+    :sound(percent, column) => entry_text("{percent}", List.filled(rows, Int(column)))
+    :short_line(size) => entry_text("50", line[..size])
+    :long_line => entry_text("50", line + [20])
     :junk_column(row, kind) => {
       var columns = line.map(column => "{column}")
       columns[row] = junk[kind]
-      `{"percent":50,"columns":[` + columns.join(",") + "]}"
+      raw_entry("50", "[" + columns.join(",") + "]")
     }
-    :junk_line(kind) => `{"percent":50,"columns":` + junk[kind] + "}"
-    :junk_score(kind) => entry(junk[kind], line)
+    :junk_line(kind) => raw_entry("50", junk[kind])
+    :junk_score(kind) => entry_text(junk[kind], line)
     :junk_entry(kind) => junk[kind]
   }
 }
 
 // `saved` says what there is for each mountain, in their order.
 pub fn logbook_of(saved: [Saved]) -> Text {
-  members = Peak.all.filter_map(
-    peak => text_of(saved[Int(peak)]).map(text => json.quote(peak.name) + ":" + text)
+  logbook_text(
+    Peak.all.filter_map(peak => text_of(saved[Int(peak)]).map(text => (Text(peak.name), text)))
   )
-  `{"entries":{` + members.join(",") + "}}"
 }

@@ -1,0 +1,40 @@
+// Ways to read back the page's words and figures.
+import test_tabs { BrowserTab, css, role }
+
+// The number that's shown under a label.
+pub fn figure(tab: BrowserTab, label: Str) -> Text {
+  position = tab.texts(css("dt")).find(label) else panic("there's no figure for {label}")
+  tab.texts(css("dd"))[position]
+}
+
+pub fn steps_dug(tab: BrowserTab) -> Int {
+  figure(tab, "Steps dug").cut(' ').0.to_int() else panic("the steps aren't a number")
+}
+
+// The crew's row, and the counts of hairpins, stones dislodged and stones fallen off.
+pub fn worksite(tab: BrowserTab) -> List<Text> {
+  ["{steps_dug(tab) - 1}"]
+    + ["Hairpins", "Dislodged", "Fallen off"].map(label => figure(tab, label))
+}
+
+pub fn is_waiting_at_row_25(tab: BrowserTab) -> Bool {
+  tab.is_visible("Start digging")
+    and tab.is_visible(role(:img, "Larch Knob, with the crew heading left"))
+    and worksite(tab) == ["25", "3", "16", "0"]
+}
+
+// What the report says of the chosen bend.
+pub fn bend_cost(tab: BrowserTab) -> Text { tab.texts(css(".bend p")).join("|") }
+
+pub fn fates(tab: BrowserTab) -> List<Text> {
+  ["In use", "Bypassed", "Buried", "Washed out"].map(label => figure(tab, label))
+}
+
+// The report's score, its counts of steps, and the stones that were dislodged and fell off.
+pub fn results(tab: BrowserTab) -> List<Text> {
+  tab.texts(css(".verdict b")) + fates(tab) + [figure(tab, "Dislodged"), figure(tab, "Fallen off")]
+}
+
+pub fn news(tab: BrowserTab) -> List<Text> { tab.texts(css(".verdict .badge")) }
+
+pub fn listed_best(tab: BrowserTab) -> Text { tab.texts(css(".peaks label"))[0] }
