@@ -1,6 +1,8 @@
 import test_tabs { BrowserTab, css, wait }
 import ./helpers/pixels { canvas, color_at, tread }
-import ./helpers/playing { dig_to, open_game, play_to_season, turn_at, window_sizes }
+import ./helpers/playing {
+  choose_mountain, dig_to, open_game, play_to_season, turn_at, window_sizes,
+}
 import ./helpers/reading { bend_cost, figure, news, results, steps_dug }
 import ./helpers/trails { first_presses }
 
@@ -9,7 +11,7 @@ with test_tabs
 test "each mountain is drawn under its own sky" {
   tab = open_game()
   morning = tab.color_at(css(canvas), 300.0, 2.0)
-  tab.click(css("label", showing: "Cinder Cone"))
+  choose_mountain(tab, "Cinder Cone")
   expect morning.g > 150 and tab.color_at(css(canvas), 300.0, 2.0).g < 80
 }
 
@@ -85,7 +87,7 @@ test "on a phone nothing spills sideways, and the mountain comes into view for t
   set_time_limit(2m)
   tab = open_game()
   tab.resize(360, 560)
-  tab.click(css("label", showing: "Cinder Cone"))
+  choose_mountain(tab, "Cinder Cone")
   expect tab.bounding_box(css(canvas)).y < 0.0
   play_to_season(tab, [])
   expect tab.bounding_box(css(canvas)).y > 0.0 and not tab.overflows_horizontally(css("html"))
@@ -173,7 +175,7 @@ test "a reworked trail's score and bend buttons are in view in a low or squarish
 // It has the longest mountain's name, both badges, and a bend that cost steps.
 fn open_fullest_report(is_touch: Bool) -> BrowserTab {
   tab = open_game(is_touch: is_touch)
-  tab.click(css("label", showing: "Old Rattlebones"))
+  choose_mountain(tab, "Old Rattlebones")
   play_to_season(tab, [])
   for key in ["s", "d", "space"] { tab.press(key) }
   turn_at(tab, 63)

@@ -1,30 +1,14 @@
 // Saved bests that have been damaged, in the page.
-import test_tabs { BrowserTab, css, wait }
-import ./helpers/pixels { canvas, color_at }
-import ./helpers/playing { open_game, play_to_season }
-import ./helpers/reading { news, results }
+import test_tabs { wait }
+import ./helpers/pixels { shows_dashes }
+import ./helpers/playing { choose_mountain, open_game, play_to_report }
+import ./helpers/reading { listed_bests, news, results }
 import ./helpers/saving { open_with_entries }
 import ./helpers/trails { first_presses, improved_line, improved_results }
 import ./rules/peaks { Peak }
 import ./rules/saves { entry_text, junk, logbook_of }
 
 with test_tabs
-
-fn listed(tab: BrowserTab) -> List<Text> { tab.texts(css(".peaks label")) }
-
-fn choose(tab: BrowserTab, title: Str) { tab.click(css("label", showing: title)) }
-
-// A dash and its gap are nearly as long as a step, so it takes many steps to be sure of meeting
-// one.
-fn shows_better_trail(tab: BrowserTab) -> Bool {
-  line = improved_line()
-  any row in 33..53 { color_at(tab, canvas, line[row], row).2 > 220 }
-}
-
-fn climb(tab: BrowserTab, presses: [Int]) {
-  play_to_season(tab, presses)
-  tab.press("s")
-}
 
 test "a mountain whose saved best is damaged has none, and the other keeps its score and line" {
   set_time_limit(2m)
@@ -37,10 +21,10 @@ test "a mountain whose saved best is damaged has none, and the other keeps its s
     "null",
   )
   tab = open_with_entries([("larch", entry_text("62", line)), ("marmot", damaged)])
-  expect listed(tab)[..2] == ["Larch Knob 62%", "Marmot Ridge"] and shows_better_trail(tab)
-  choose(tab, "Marmot Ridge")
-  expect not shows_better_trail(tab) and not tab.is_visible("Rework best trail")
-  choose(tab, "Larch Knob")
+  expect listed_bests(tab)[..2] == ["Larch Knob 62%", "Marmot Ridge"] and shows_dashes(tab, line)
+  choose_mountain(tab, "Marmot Ridge")
+  expect not shows_dashes(tab, line) and not tab.is_visible("Rework best trail")
+  choose_mountain(tab, "Larch Knob")
   tab.click("Rework best trail")
   expect results(tab) == improved_results
 }
@@ -51,14 +35,14 @@ test "a sound best outlasts later saves, and the damaged mountain's next trail i
     ("larch", entry_text("62", improved_line())),
     ("marmot", entry_text("56", improved_line()[..155])),
   ])
-  climb(tab, first_presses)
+  play_to_report(tab, first_presses)
   expect results(tab)[0] == "48%" and news(tab).is_empty()
   tab.click("Next mountain")
-  climb(tab, [])
+  play_to_report(tab, [])
   tab.reload()
-  expect listed(tab)[..2] == ["Larch Knob 62%", "Marmot Ridge 39%"]
+  expect listed_bests(tab)[..2] == ["Larch Knob 62%", "Marmot Ridge 39%"]
   for (title, score) in [("Larch Knob", "62%"), ("Marmot Ridge", "39%")] {
-    choose(tab, title)
+    choose_mountain(tab, title)
     tab.click("Rework best trail")
     expect results(tab)[0] == score
     tab.press("r")
@@ -71,18 +55,18 @@ test "damage to the first mountain spares the next, and only a text that's cut o
     ("larch", entry_text("62", improved_line()[..2])),
     ("marmot", entry_text("56", improved_line())),
   ])
-  expect listed(tab)[..2] == ["Larch Knob", "Marmot Ridge 56%"]
-  climb(tab, first_presses)
+  expect listed_bests(tab)[..2] == ["Larch Knob", "Marmot Ridge 56%"]
+  play_to_report(tab, first_presses)
   tab.reload()
-  expect listed(tab)[..2] == ["Larch Knob 48%", "Marmot Ridge 56%"]
+  expect listed_bests(tab)[..2] == ["Larch Knob 48%", "Marmot Ridge 56%"]
 
   text = tab.stored(:local, "logbook") else panic("nothing was saved")
   tab.store(:local, "logbook", text.first_bytes(text.size / 2))
   tab.reload()
-  expect listed(tab)[..2] == ["Larch Knob", "Marmot Ridge"]
-  climb(tab, first_presses)
+  expect listed_bests(tab)[..2] == ["Larch Knob", "Marmot Ridge"]
+  play_to_report(tab, first_presses)
   tab.reload()
-  expect listed(tab)[..2] == ["Larch Knob 48%", "Marmot Ridge"]
+  expect listed_bests(tab)[..2] == ["Larch Knob 48%", "Marmot Ridge"]
 }
 
 // A page splits the text with the browser's parser, which logbook.tests doesn't run.
@@ -98,7 +82,7 @@ test "each kind of junk, anywhere in a best, costs that mountain alone" {
       :junk_column(155, kind),
     ]))
     wait(100ms)
-    expect listed(tab)
+    expect listed_bests(tab)
       == Peak.all.map(peak => if peak == :rattle { "{peak.title} {kind}%" } else { "{peak.title}" })
   }
 }

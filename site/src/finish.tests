@@ -2,11 +2,14 @@
 import test_tabs { BoundingBox, BrowserTab, css, open_tab, role, wait }
 import ./helpers/model { expected_fates }
 import ./helpers/pixels { canvas, clear_steps, color_at, shows_stone, tread }
-import ./helpers/playing { dig_to, open_game, open_report, play, turn_at, window_sizes }
-import ./helpers/reading {
-  bend_cost, fates, figure, is_waiting_at_row_25, listed_best, news, results, steps_dug,
+import ./helpers/playing {
+  dig_to, open_game, open_report, play, reach, start_rework, turn_at, window_sizes,
 }
-import ./helpers/saving { open_saved, save_best }
+import ./helpers/reading {
+  bend_cost, fates, figure, is_at_summit, is_waiting_at_row_25, listed_bests, news, results,
+  steps_dug,
+}
+import ./helpers/saving { open_first_report, open_saved, save_best }
 import ./helpers/trails {
   first_line, first_presses, first_results, improved_line, improved_results,
 }
@@ -16,33 +19,9 @@ with test_tabs
 
 const label = "Finish on the dashed line"
 
-// The first trail's report, with no wait for it to be dug.
-fn open_first_report() -> BrowserTab {
-  tab = open_saved(48, first_line())
-  tab.click("Rework best trail")
-  tab
-}
-
-fn start_rework(tab: BrowserTab) {
-  tab.press("d")
-  tab.press("space")
-}
-
-// Waits for the moment at which a tap would make a hairpin in this row.
-fn reach(tab: BrowserTab, row: Int) {
-  dig_to(tab, row)
-  wait(100ms)
-}
-
 fn finish_at(tab: BrowserTab, row: Int) {
   reach(tab, row)
   tab.press("f")
-}
-
-fn is_at_summit(tab: BrowserTab, hairpins: Int) -> Bool {
-  tab.is_visible("The trail is open!")
-    and figure(tab, "Steps dug") == "156 of 156"
-    and figure(tab, "Hairpins") == "{hairpins}"
 }
 
 fn skip_to_report(tab: BrowserTab) {
@@ -177,7 +156,7 @@ test "a trail that's finished this way is logged at the summit" {
   }
 
   tab.reload()
-  expect listed_best(tab) == "Larch Knob 62%"
+  expect listed_bests(tab)[0] == "Larch Knob 62%"
 }
 
 test "with no dashed line there's no button, and F changes nothing" {

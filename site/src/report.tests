@@ -1,7 +1,7 @@
 import test_tabs { BrowserTab, css, in_row, role, wait }
 import ./helpers/model { expected_fate, expected_fates, expected_score }
 import ./helpers/pixels { clear_steps, color_at, expected_color, tread }
-import ./helpers/playing { open_game, open_report, play_to_season }
+import ./helpers/playing { choose_mountain, open_game, open_report, play_to_season }
 import ./helpers/reading { fates, figure }
 import ./rules/grid { Spot }
 import ./rules/score { Fate }
@@ -16,9 +16,7 @@ test "the report's figures and both of its maps show what the season did" {
   counts = expected_fates(season, 3)
   expect not counts.has("0")
 
-  tab = open_game()
-  play_to_season(tab, presses)
-  tab.click("Skip to the end")
+  tab = open_report(presses: presses)
   expect tab.texts(css(".verdict b")) == [expected_score(season, 3)]
   expect fates(tab) == counts
   expect tab.has_text(css(".lead"), "Shortcuts did the most harm.")
@@ -88,7 +86,7 @@ test "a trail that's buried is told so, even when the season is skipped while it
 test "stones that a storm brought down aren't blamed on the player's hairpins" {
   set_time_limit(4m)
   tab = open_game()
-  tab.click(css("label", showing: "Old Rattlebones"))
+  choose_mountain(tab, "Old Rattlebones")
   play_to_season(tab, [4, 14, 25, 32, 41, 49, 58, 63, 74, 80, 91, 101, 111, 118, 124, 136, 144])
   expect figure(tab, "Buried") == "29"
   tab.click("Skip to the end")
@@ -98,9 +96,7 @@ test "stones that a storm brought down aren't blamed on the player's hairpins" {
 
 test "zooming one map zooms the other" {
   set_time_limit(4m)
-  tab = open_game()
-  play_to_season(tab, [])
-  tab.click("Skip to the end")
+  tab = open_report(presses: [])
   whole = tab.bounding_box(css("#before")).width
   tab.click("Zoom in")
   wait(1s)

@@ -1,24 +1,20 @@
 // Digging part of a trail again, in the page.
-import test_tabs { BrowserTab, css, role, wait }
-import ./helpers/pixels { canvas, color_at, expected_color, shows_stone, tread }
-import ./helpers/playing { dig_to, open_report, play_to_season, turn_at }
+import test_tabs { css, role, wait }
+import ./helpers/pixels { canvas, color_at, expected_color, shows_dashes, shows_stone, tread }
+import ./helpers/playing {
+  choose_mountain, dig_to, dig_to_report, dig_to_season, open_report, play_to_report, start_rework,
+  turn_at,
+}
 import ./helpers/reading {
-  bend_cost, figure, is_waiting_at_row_25, listed_best, news, results, steps_dug, worksite,
+  bend_cost, figure, is_waiting_at_row_25, listed_bests, news, results, steps_dug, worksite,
 }
 import ./helpers/saving { open_saved }
 import ./helpers/trails {
-  first_presses, first_results, improved_line, improved_presses, improved_results,
+  first_line, first_presses, first_results, improved_line, improved_presses, improved_results,
 }
 import ./rules/slopes { climb_of, line_of, season_on, zigzag }
 
 with test_tabs
-
-fn dig_to_season(tab: BrowserTab) { wait(200ms * (172 - steps_dug(tab))) }
-
-fn finish(tab: BrowserTab) {
-  dig_to_season(tab)
-  tab.press("s")
-}
 
 test "a bend that's dug again gives the figures of the same trail dug in one go" {
   set_time_limit(3m)
@@ -29,7 +25,7 @@ test "a bend that's dug again gives the figures of the same trail dug in one go"
   expect is_waiting_at_row_25(tab)
   tab.press("space")
   turn_at(tab, 45)
-  finish(tab)
+  dig_to_report(tab)
   expect results(tab) == improved_results and news(tab) == ["Up from 48%", "New best"]
   expect results(open_report(presses: improved_presses)) == improved_results
 }
@@ -69,17 +65,10 @@ test "R goes back to the waiting crew until the report, and starts afresh from t
 
   // Neither a pause nor the presses that were waiting outlast it.
   for key in ["space", "space", "space", "p", "r", "r", "space"] { tab.press(key) }
-  finish(tab)
+  dig_to_report(tab)
   expect results(tab) == first_results and news(tab) == ["Same as before"]
   tab.press("r")
-  expect tab.count(css(".peaks label")) == 5
-}
-
-// A dash and its gap are nearly as long as a step, so it takes many steps to be sure of meeting
-// one.
-fn is_dashed(tab: BrowserTab, presses: [Int]) -> Bool {
-  season_on(:larch, presses).trail.steps[33..53]
-    .any(step => color_at(tab, canvas, step.column, step.row).2 > 220)
+  expect listed_bests(tab).size == 5
 }
 
 test "the waiting crew has the kept trail, its stones at rest, and the old trail dashed in" {
@@ -88,13 +77,13 @@ test "the waiting crew has the kept trail, its stones at rest, and the old trail
   stones = season.last_month().rockfall.stones
 
   // The best trail is the one with no taps.
+  untouched = line_of(climb_of(:larch, []))
   tab = open_report(presses: [])
   tab.press("r")
-  expect is_dashed(tab, []) and not is_dashed(tab, first_presses)
-  play_to_season(tab, first_presses)
-  tab.press("s")
+  expect shows_dashes(tab, untouched) and not shows_dashes(tab, first_line())
+  play_to_report(tab, first_presses)
   tab.press("d")
-  expect is_dashed(tab, first_presses) and not is_dashed(tab, [])
+  expect shows_dashes(tab, first_line()) and not shows_dashes(tab, untouched)
   expect color_at(tab, canvas, 30, 20) == tread and color_at(tab, canvas, 20, 40) != tread
   expect not stones[16..].any(stone => stone.end().row > 40 and shows_stone(tab, stone.end()))
 
@@ -110,15 +99,14 @@ test "a worse trail can be given up for the old one, with its report and maps" {
   set_time_limit(3m)
   tab = open_report()
   expect not tab.is_visible("Keep the old trail")
-  tab.press("d")
-  tab.press("space")
+  start_rework(tab)
   turn_at(tab, 30)
   dig_to(tab, 60)
   tab.press("r")
   expect is_waiting_at_row_25(tab)
   tab.press("space")
   turn_at(tab, 38)
-  finish(tab)
+  dig_to_report(tab)
   expect results(tab)[0] == "39%" and figure(tab, "Dislodged") == "132"
   expect news(tab) == ["Down from 48%"] and color_at(tab, "#before", 12, 68) != tread
 
@@ -128,7 +116,7 @@ test "a worse trail can be given up for the old one, with its report and maps" {
   expect color_at(tab, "#before", 12, 68) == tread
   expect color_at(tab, "#after", 12, 68) == expected_color(:bypassed)
   tab.click("Try again")
-  expect listed_best(tab) == "Larch Knob 48%"
+  expect listed_bests(tab)[0] == "Larch Knob 48%"
 }
 
 test "a reworked trail can be reworked in turn, from the edge or from the trailhead" {
@@ -139,7 +127,7 @@ test "a reworked trail can be reworked in turn, from the edge or from the trailh
   expect worksite(tab) == ["25", "1", "13", "1"]
   expect tab.is_visible(role(:img, "Larch Knob, with the crew heading left"))
   tab.press("space")
-  finish(tab)
+  dig_to_report(tab)
   expect results(tab)[0] == "51%" and figure(tab, "Dislodged") == "109"
   expect news(tab) == ["Same as before"] and bend_cost(tab).starts_with("Bend 1 of 6")
 
@@ -152,11 +140,10 @@ test "a reworked trail can be reworked in turn, from the edge or from the trailh
 test "going back keeps a best score that the reworked trail set, and doesn't claim it" {
   set_time_limit(3m)
   tab = open_report()
-  tab.press("d")
-  tab.press("space")
+  start_rework(tab)
   turn_at(tab, 45)
   if each(true, false) {
-    finish(tab)
+    dig_to_report(tab)
   } else {
     dig_to_season(tab)
     tab.press("r")
@@ -165,33 +152,31 @@ test "going back keeps a best score that the reworked trail set, and doesn't cla
   tab.click("Keep the old trail")
   expect results(tab) == first_results and news(tab).is_empty()
   tab.reload()
-  expect listed_best(tab) == "Larch Knob 62%"
+  expect listed_bests(tab)[0] == "Larch Knob 62%"
 }
 
 test "Try again and Next mountain leave the rework behind" {
   set_time_limit(3m)
   tab = open_report()
-  tab.press("d")
-  tab.press("space")
-  finish(tab)
+  start_rework(tab)
+  dig_to_report(tab)
   tab.click(each("Try again", "Next mountain"))
   tab.press("space")
   expect worksite(tab) == ["0", "0", "0", "0"]
   tab.press("r")
-  expect tab.count(css(".peaks label")) == 5 and not tab.is_visible("Keep the old trail")
+  expect listed_bests(tab).size == 5 and not tab.is_visible("Keep the old trail")
 }
 
 test "after a reload, the best trail's report opens at once, and can be reworked" {
   set_time_limit(3m)
   tab = open_report()
-  tab.press("d")
-  tab.press("space")
+  start_rework(tab)
   turn_at(tab, 45)
-  finish(tab)
+  dig_to_report(tab)
   if each(true, false) { tab.reload() } else { tab.press("r") }
-  tab.click(css("label", showing: "Marmot Ridge"))
+  choose_mountain(tab, "Marmot Ridge")
   expect not tab.is_visible("Rework best trail")
-  tab.click(css("label", showing: "Larch Knob"))
+  choose_mountain(tab, "Larch Knob")
   tab.click("Rework best trail")
   expect results(tab) == improved_results and news(tab).is_empty()
   expect not tab.is_visible("Keep the old trail")
@@ -200,7 +185,7 @@ test "after a reload, the best trail's report opens at once, and can be reworked
   tab.press("d")
   expect is_waiting_at_row_25(tab)
   tab.press("space")
-  finish(tab)
+  dig_to_report(tab)
   expect results(tab) == first_results and news(tab) == ["Down from 62%"]
 }
 
@@ -212,7 +197,7 @@ test "a trail that's already saved opens with its true figures, and its best isn
   expect results(tab) == improved_results and news(tab).is_empty()
   expect not tab.is_visible("Keep the old trail")
   tab.press("r")
-  expect listed_best(tab) == "Larch Knob {best}"
+  expect listed_bests(tab)[0] == "Larch Knob {best}"
 }
 
 test "a saved line that jumps can't be reworked, and a fresh climb plays as usual" {
@@ -220,9 +205,8 @@ test "a saved line that jumps can't be reworked, and a fresh climb plays as usua
   var columns = improved_line()
   columns[70] = columns[69] + 5
   tab = open_saved(62, columns)
-  expect listed_best(tab) == "Larch Knob 62%" and not tab.is_visible("Rework best trail")
-  play_to_season(tab, first_presses)
-  tab.press("s")
+  expect listed_bests(tab)[0] == "Larch Knob 62%" and not tab.is_visible("Rework best trail")
+  play_to_report(tab, first_presses)
   expect results(tab) == first_results
 }
 
@@ -251,7 +235,7 @@ test "on a phone, the maps keep their size and the score stays in view as a bend
     expect tab.bounding_box(css(canvas)).y >= 0.0
     tab.press("space")
     turn_at(tab, 45)
-    finish(tab)
+    dig_to_report(tab)
   }
 
   // This button is below the fold in the lower window.
@@ -272,7 +256,7 @@ test "a trail that turns at every step can be reworked from just below the summi
   expect worksite(tab)[..2] == ["153", "153"]
   tab.press("space")
   tab.press("space")
-  finish(tab)
+  dig_to_report(tab)
   expect results(tab) == before and news(tab) == ["Same as before"]
 }
 

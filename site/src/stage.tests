@@ -1,7 +1,7 @@
-import test_tabs { BrowserTab, css, wait }
+import test_tabs { BrowserTab, wait }
 import ./helpers/pixels { canvas, color_at, shows_stone, tread }
-import ./helpers/playing { dig_to, open_game, play, play_to_season }
-import ./helpers/reading { fates, figure }
+import ./helpers/playing { choose_mountain, dig_to, open_game, play, play_to_season }
+import ./helpers/reading { figure, results }
 import ./rules/grid { Spot }
 import ./rules/slopes { climb_of, season_on }
 
@@ -62,11 +62,6 @@ fn change_at_end_of(tab: BrowserTab, caption: Str, spot: Spot) -> Int {
   List.filled_by(after.size, i => (after[i] - before[i]).abs()).max() else 0
 }
 
-fn final_counts(tab: BrowserTab) -> List<Text> {
-  tab.click("Skip to the end")
-  tab.texts(css(".verdict b")) + fates(tab) + [figure(tab, "Dislodged"), figure(tab, "Fallen off")]
-}
-
 test "a stone that rolls 144 rows from the last hairpin has landed before June begins" {
   set_time_limit(3m)
   stone = season_on(:cinder, [135])
@@ -74,12 +69,13 @@ test "a stone that rolls 144 rows from the last hairpin has landed before June b
       .first_where(stone => (stone.path[0].row, stone.end().row) == (154, 10))
     else panic("there's no such stone")
   tab = open_game()
-  tab.click(css("label", showing: "Cinder Cone"))
+  choose_mountain(tab, "Cinder Cone")
   play(tab, [135])
   wait(6500ms)
   expect change_at_end_of(tab, "The trail is open!", stone.end()) == 0
   expect tab.is_visible("June") and shows_stone(tab, stone.end())
-  expect final_counts(tab) == ["28%", "45", "92", "10", "9", "147", "8"]
+  tab.click("Skip to the end")
+  expect results(tab) == ["28%", "45", "92", "10", "9", "147", "8"]
 }
 
 test "a stone that the August storm sends down 120 rows has landed before September begins" {
@@ -89,12 +85,13 @@ test "a stone that the August storm sends down 120 rows has landed before Septem
       .first_where(stone => (stone.path[0].row, stone.end().row) == (128, 8))
     else panic("there's no such stone")
   tab = open_game()
-  tab.click(css("label", showing: "Old Rattlebones"))
+  choose_mountain(tab, "Old Rattlebones")
   play_to_season(tab, [63])
   wait(20s)
 
   // The storm's last frame is still a shade darker.
   expect change_at_end_of(tab, "August storm", stone.end()) <= 20
   expect tab.is_visible("September") and shows_stone(tab, stone.end())
-  expect final_counts(tab) == ["44%", "70", "75", "7", "4", "147", "14"]
+  tab.click("Skip to the end")
+  expect results(tab) == ["44%", "70", "75", "7", "4", "147", "14"]
 }

@@ -39,6 +39,12 @@ pub fn shows_stone(tab: BrowserTab, spot: Spot) -> Bool {
   }
 }
 
+// Whether the mountain has this line dashed in. A dash and its gap are nearly as long as a step, so
+// it takes many steps to be sure of meeting one.
+pub fn shows_dashes(tab: BrowserTab, line: [Int]) -> Bool {
+  any row in 33..53 { color_at(tab, canvas, line[row], row).2 > 220 }
+}
+
 // A stone or the flag would hide the trail's color, so these are the steps that have neither near.
 pub fn clear_steps(season: Season) -> List<Spot> {
   ends = season.last_month().rockfall.stones.map(stone => stone.end())

@@ -1,5 +1,5 @@
 // Ways to play the page.
-import test_tabs { BrowserTab, open_blank_tab, wait }
+import test_tabs { BrowserTab, css, open_blank_tab, wait }
 import ./reading { steps_dug }
 import ./trails { first_presses }
 
@@ -12,13 +12,10 @@ pub fn open_game(is_touch: Bool = false) -> BrowserTab {
   tab
 }
 
-// Waits until the crew is between the step before this row and the row itself.
-pub fn dig_to(tab: BrowserTab, row: Int) {
-  wait(200ms * max(row - steps_dug(tab) - 1, 0))
-  while steps_dug(tab) < row { wait(100ms) }
-}
+pub fn choose_mountain(tab: BrowserTab, title: Str) { tab.click(css("label", showing: title)) }
 
-// Starts the climb, and turns the crew at each of these rows.
+// Each `play` goes from the trailhead, and turns the crew at these rows. This one stops at the
+// last.
 pub fn play(tab: BrowserTab, presses: [Int]) {
   tab.click("Start digging")
   wait(100ms)
@@ -30,24 +27,53 @@ pub fn play(tab: BrowserTab, presses: [Int]) {
   }
 }
 
-// Plays a whole climb, and stops in the first second of June.
+// This stops in the first second of June.
 pub fn play_to_season(tab: BrowserTab, presses: [Int]) {
   play(tab, presses)
   wait(200ms * (170 - (presses.last() else 1)))
 }
 
+pub fn play_to_report(tab: BrowserTab, presses: [Int]) {
+  play_to_season(tab, presses)
+  tab.click("Skip to the end")
+}
+
 // Plays a whole game on Larch Knob.
 pub fn open_report(presses: [Int] = first_presses) -> BrowserTab {
   tab = open_game()
-  play_to_season(tab, presses)
-  tab.click("Skip to the end")
+  play_to_report(tab, presses)
   tab
 }
 
-pub fn turn_at(tab: BrowserTab, row: Int) {
+// Goes back from a report to its chosen bend, and sets the crew off.
+pub fn start_rework(tab: BrowserTab) {
+  tab.press("d")
+  tab.press("space")
+}
+
+// The rest are for a crew that's already digging. This waits until it's between the step before
+// this row and the row itself.
+pub fn dig_to(tab: BrowserTab, row: Int) {
+  wait(200ms * max(row - steps_dug(tab) - 1, 0))
+  while steps_dug(tab) < row { wait(100ms) }
+}
+
+// Waits for the moment at which a tap would make a hairpin in this row.
+pub fn reach(tab: BrowserTab, row: Int) {
   dig_to(tab, row)
   wait(100ms)
+}
+
+pub fn turn_at(tab: BrowserTab, row: Int) {
+  reach(tab, row)
   tab.press("space")
+}
+
+pub fn dig_to_season(tab: BrowserTab) { wait(200ms * (172 - steps_dug(tab))) }
+
+pub fn dig_to_report(tab: BrowserTab) {
+  dig_to_season(tab)
+  tab.press("s")
 }
 
 // Windows of every shape, with sizes on both sides of each width at which the layout changes.

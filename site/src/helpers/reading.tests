@@ -23,6 +23,12 @@ pub fn is_waiting_at_row_25(tab: BrowserTab) -> Bool {
     and worksite(tab) == ["25", "3", "16", "0"]
 }
 
+pub fn is_at_summit(tab: BrowserTab, hairpins: Int) -> Bool {
+  tab.is_visible("The trail is open!")
+    and figure(tab, "Steps dug") == "156 of 156"
+    and figure(tab, "Hairpins") == "{hairpins}"
+}
+
 // What the report says of the chosen bend.
 pub fn bend_cost(tab: BrowserTab) -> Text { tab.texts(css(".bend p")).join("|") }
 
@@ -37,4 +43,5 @@ pub fn results(tab: BrowserTab) -> List<Text> {
 
 pub fn news(tab: BrowserTab) -> List<Text> { tab.texts(css(".verdict .badge")) }
 
-pub fn listed_best(tab: BrowserTab) -> Text { tab.texts(css(".peaks label"))[0] }
+// Each mountain at the trailhead, with its best score if it has one.
+pub fn listed_bests(tab: BrowserTab) -> List<Text> { tab.texts(css(".peaks label")) }

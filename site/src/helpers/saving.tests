@@ -2,6 +2,7 @@
 import test_tabs { BrowserTab }
 import ../rules/saves { entry_text, logbook_text }
 import ./playing { open_game }
+import ./trails { first_line }
 
 // Saves a best trail for Larch Knob, as another tab would.
 pub fn save_best(tab: BrowserTab, percent: Int, line: [Int]) {
@@ -20,5 +21,12 @@ pub fn open_with_entries(entries: [(Text, Text)]) -> BrowserTab {
   tab = open_game()
   tab.store(:local, "logbook", logbook_text(entries))
   tab.reload()
+  tab
+}
+
+// The first trail's report, with no wait for it to be dug.
+pub fn open_first_report() -> BrowserTab {
+  tab = open_saved(48, first_line())
+  tab.click("Rework best trail")
   tab
 }
