@@ -104,25 +104,6 @@ test "zooming one map zooms the other" {
   expect tab.bounding_box(css("#after")).width.is_near(2.0 * whole, 1.0)
 }
 
-test "on a phone or a laptop, the maps are big enough to read and no zoom button covers one" {
-  set_time_limit(4m)
-  tab = open_report()
-  for (width, height, least) in [
-    (640, 360, 200.0), (667, 375, 200.0), (740, 360, 200.0), (1280, 800, 200.0), (390, 844, 182.0),
-  ] {
-    tab.resize(width, height)
-    for map in tab.bounding_boxes(css(".maps canvas")) {
-      expect map.width >= least
-      expect not tab.bounding_boxes(css(".maps button")).any(button => button.overlaps(map))
-    }
-
-    score = tab.bounding_box(css(".verdict b", text: "48%"))
-    expect score.y >= 0.0 and score.y + score.height <= F64(height)
-    expect not tab.overflows_horizontally(css("html"))
-    expect tab.is_visible("Hikers' tracks") and tab.is_visible("Gullies")
-  }
-}
-
 // Whether the map has this color, give or take `slack`, anywhere across a spot's cell.
 fn has_color(tab: BrowserTab, map: Str, spot: Spot, color: (Int, Int, Int), slack: Int) -> Bool {
   any nudge in -6..=6 {

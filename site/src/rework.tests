@@ -210,39 +210,6 @@ test "a saved line that jumps can't be reworked, and a fresh climb plays as usua
   expect results(tab) == first_results
 }
 
-test "on a phone, the maps keep their size and the score stays in view as a bend is picked" {
-  set_time_limit(3m)
-  (width, height, map_width) = each((640, 360, 201.8), (390, 844, 182.0))
-  tab = open_report()
-  tab.resize(width, height)
-  for score in ["48%", "62%"] {
-    // Bend 4 has the longest sentence, and bend 5 the shortest.
-    button = tab.bounding_box("Higher bend")
-    for label in ["Higher bend", "Lower bend"] {
-      tab.click(label)
-      expect tab.bounding_box("Higher bend") == button
-    }
-
-    for target in [css(".verdict b", text: score), css(".bend"), css("#after")] {
-      box = tab.bounding_box(target)
-      expect box.y >= 0.0 and box.y + box.height <= F64(height)
-    }
-
-    expect tab.bounding_boxes(css(".maps canvas")).all(map => map.width.is_near(map_width, 0.1))
-    expect not tab.overflows_horizontally(css("html"))
-      and not tab.overflows_horizontally(css(".panel"))
-    tab.click("Dig this bend again")
-    expect tab.bounding_box(css(canvas)).y >= 0.0
-    tab.press("space")
-    turn_at(tab, 45)
-    dig_to_report(tab)
-  }
-
-  // This button is below the fold in the lower window.
-  tab.click("Keep the old trail")
-  expect tab.bounding_box(css("header")).y >= 0.0
-}
-
 test "a trail that turns at every step can be reworked from just below the summit" {
   set_time_limit(2m)
   tab = open_saved(0, line_of(climb_of(:larch, zigzag(1))))

@@ -3,6 +3,8 @@ import test_tabs { BrowserTab, css, open_blank_tab, wait }
 import ./reading { steps_dug }
 import ./trails { first_presses }
 
+pub const finish_button = "Finish on the dashed line"
+
 // With two frames to each of the crew's steps, a whole game is quick and its timing is exact.
 pub fn open_game(is_touch: Bool = false) -> BrowserTab {
   tab = open_blank_tab()
@@ -14,8 +16,7 @@ pub fn open_game(is_touch: Bool = false) -> BrowserTab {
 
 pub fn choose_mountain(tab: BrowserTab, title: Str) { tab.click(css("label", showing: title)) }
 
-// Each `play` goes from the trailhead, and turns the crew at these rows. This one stops at the
-// last.
+// Starts the climb, and turns the crew at each of these rows.
 pub fn play(tab: BrowserTab, presses: [Int]) {
   tab.click("Start digging")
   wait(100ms)
@@ -27,7 +28,7 @@ pub fn play(tab: BrowserTab, presses: [Int]) {
   }
 }
 
-// This stops in the first second of June.
+// Plays a whole climb, and stops in the first second of June.
 pub fn play_to_season(tab: BrowserTab, presses: [Int]) {
   play(tab, presses)
   wait(200ms * (170 - (presses.last() else 1)))
@@ -74,12 +75,4 @@ pub fn dig_to_season(tab: BrowserTab) { wait(200ms * (172 - steps_dug(tab))) }
 pub fn dig_to_report(tab: BrowserTab) {
   dig_to_season(tab)
   tab.press("s")
-}
-
-// Windows of every shape, with sizes on both sides of each width at which the layout changes.
-pub fn window_sizes(more_widths: [Int] = [], more_heights: [Int] = []) -> List<(Int, Int)> {
-  heights = [240, 380, 620, 800] + more_heights
-  ([320, 426, 568, 639, 640, 760, 761, 1280] + more_widths).flat_map(
-    width => heights.map(height => (width, height))
-  )
 }
