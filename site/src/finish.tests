@@ -3,11 +3,11 @@ import test_tabs { BrowserTab, css, role, wait }
 import ./helpers/model { expected_fates }
 import ./helpers/pixels { canvas, clear_steps, color_at, shows_stone, tread }
 import ./helpers/playing {
-  dig_to, finish_button, open_game, open_report, play, reach, start_rework, turn_at,
+  dig_to, finish_button, ignores, open_game, open_report, play, reach, start_rework, turn_at,
 }
 import ./helpers/reading {
-  bend_cost, fates, figure, is_at_summit, is_waiting_at_row_25, listed_bests, news, results,
-  steps_dug,
+  bend_cost, captions, fates, figure, is_at_summit, is_waiting_at_row_25, listed_bests, news,
+  results, steps_dug,
 }
 import ./helpers/saving { open_first_report, open_saved, save_best }
 import ./helpers/trails {
@@ -48,7 +48,7 @@ test "F on the old trail goes straight to the summit, and the season and report 
   wait(2500ms)
   expect is_at_summit(tab, 8)
   wait(500ms)
-  expect tab.texts(css(".caption")) == ["June"]
+  expect captions(tab) == ["June"]
   wait(40s)
   expect results(tab) == first_results and news(tab) == ["Same as before"]
 }
@@ -89,7 +89,7 @@ test "R in a finished climb's season goes back to the waiting crew, and the old 
   turn_at(tab, 45)
   finish_at(tab, 50)
   wait(4s)
-  expect tab.texts(css(".caption")) == ["June"]
+  expect captions(tab) == ["June"]
   tab.press("r")
   expect is_waiting_at_row_25(tab)
   tab.click("Keep the old trail")
@@ -178,21 +178,15 @@ test "with no dashed line there's no button, and F changes nothing" {
   expect steps_dug(tab) < 7 and not tab.is_visible(finish_button)
 }
 
-fn ignores_f(tab: BrowserTab) -> Bool {
-  before = tab.screen()
-  tab.press("f")
-  tab.screen() == before
-}
-
 test "F does nothing while the crew waits or is paused, from the summit on, or at the trailhead" {
   set_time_limit(3m)
   tab = open_first_report()
   tab.press("d")
-  expect ignores_f(tab) and is_waiting_at_row_25(tab) and not tab.is_visible(finish_button)
+  expect ignores(tab, "f") and is_waiting_at_row_25(tab) and not tab.is_visible(finish_button)
   tab.press("space")
   dig_to(tab, 41)
   tab.press("p")
-  expect ignores_f(tab) and tab.is_disabled(finish_button)
+  expect ignores(tab, "f") and tab.is_disabled(finish_button)
   wait(2s)
   expect tab.is_visible("Carry on") and steps_dug(tab) == 41
   tab.press("p")
@@ -202,13 +196,13 @@ test "F does nothing while the crew waits or is paused, from the summit on, or a
   // Nor does a second F put off the season.
   tab.press("f")
   wait(2s)
-  expect ignores_f(tab) and is_at_summit(tab, 8) and not tab.is_visible(finish_button)
+  expect ignores(tab, "f") and is_at_summit(tab, 8) and not tab.is_visible(finish_button)
   wait(1s)
-  expect ignores_f(tab) and tab.texts(css(".caption")) == ["June"]
+  expect ignores(tab, "f") and captions(tab) == ["June"]
   tab.press("s")
-  expect ignores_f(tab) and results(tab) == first_results
+  expect ignores(tab, "f") and results(tab) == first_results
   tab.press("r")
-  expect ignores_f(tab) and tab.is_visible("Start digging") and not tab.is_visible(finish_button)
+  expect ignores(tab, "f") and tab.is_visible("Start digging") and not tab.is_visible(finish_button)
 }
 
 test "Space on the button means the crew, and only Enter or a plain F finishes" {

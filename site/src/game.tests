@@ -2,7 +2,9 @@ import test_tabs { css, wait }
 import ./helpers/pixels { shows_dashes }
 import ./helpers/playing { choose_mountain, open_game, open_report, play_to_report, play_to_season }
 import ./helpers/reading { listed_bests }
-import ./helpers/saving { open_saved, save_best }
+import ./helpers/saving { open_saved, open_with_entries, save_best }
+import ./helpers/trails { first_line, first_presses, improved_line }
+import ./rules/saves { entry_text, logbook_text }
 import ./rules/slopes { good_presses }
 
 with test_tabs
@@ -59,4 +61,15 @@ test "a damaged best counts as none" {
   (percent, rows) = each((66, 200), (101, 156))
   tab = open_saved(percent, List.filled(rows, 20))
   expect listed_bests(tab)[0] == "Larch Knob"
+}
+
+test "a best that's saved under no mountain's name isn't listed, and isn't lost" {
+  set_time_limit(2m)
+  granite = ("granite", entry_text("62", improved_line()))
+  tab = open_with_entries([granite])
+  expect listed_bests(tab)
+    == ["Larch Knob", "Marmot Ridge", "Old Rattlebones", "Shepherd's Fell", "Cinder Cone"]
+  play_to_report(tab, first_presses)
+  expect tab.stored(:local, "logbook")
+    == logbook_text([granite, ("larch", entry_text("48", first_line()))])
 }

@@ -1,6 +1,7 @@
 import test_tabs { BrowserTab, css, role, wait }
-import ./helpers/playing { dig_to, open_game, play_to_season }
-import ./helpers/reading { figure, steps_dug }
+import ./helpers/playing { dig_to, ignores, open_game, play_to_report, play_to_season }
+import ./helpers/reading { captions, figure, is_waiting_at_row_25, steps_dug }
+import ./helpers/trails { first_presses }
 
 with test_tabs
 
@@ -47,6 +48,18 @@ test "S skips the season and nothing else, and R leaves the report" {
   expect tab.texts(css(".verdict b")) == ["51%"]
   tab.press("r")
   expect tab.is_visible("Start digging")
+}
+
+test "P does nothing at the trailhead, on the report or while the crew waits" {
+  set_time_limit(2m)
+  tab = open_game()
+  expect ignores(tab, "p")
+  play_to_report(tab, first_presses)
+  expect ignores(tab, "p")
+  tab.press("d")
+  expect ignores(tab, "p") and is_waiting_at_row_25(tab)
+  tab.press("space")
+  expect not ignores(tab, "p")
 }
 
 // How long it takes to get to each phase that can be paused from the one before, and its caption.
@@ -127,7 +140,7 @@ test "Space carries on the season once the help is closed" {
   tab.press("space")
   expect not is_helping(tab)
   wait(7400ms)
-  expect tab.texts(css(".caption")) == ["June storm"]
+  expect captions(tab) == ["June storm"]
 }
 
 test "Space after a click on Sound starts the climb, and leaves the sound off" {

@@ -1,8 +1,8 @@
-import test_tabs { css, wait }
+import test_tabs { css, role, wait }
 import ./helpers/model { expected_fate, expected_fates, expected_score }
 import ./helpers/pixels { canvas, clear_steps, color_at, expected_color, tread }
-import ./helpers/playing { open_game, play_to_season }
-import ./helpers/reading { fates, figure }
+import ./helpers/playing { choose_mountain, open_game, play_to_season }
+import ./helpers/reading { captions, fates, figure, results }
 import ./rules/slopes { season_on }
 
 with test_tabs
@@ -16,7 +16,7 @@ test "each month's figures come with its storm, and taps don't disturb the seaso
   play_to_season(tab, presses)
   tab.click(css(canvas))
   tab.press("space")
-  expect tab.texts(css(".caption")) == ["June"]
+  expect captions(tab) == ["June"]
   expect tab.texts(css(".months b")) == ["–", "–", "–", "–"] and figure(tab, "Bypassed") == "0"
 
   doomed = clear_steps(season)
@@ -25,7 +25,7 @@ test "each month's figures come with its storm, and taps don't disturb the seaso
   expect color_at(tab, canvas, doomed.column, doomed.row) == tread
 
   wait(7400ms)
-  expect tab.texts(css(".caption")) == ["June storm"]
+  expect captions(tab) == ["June storm"]
   wait(8s)
   percents = [0, 1].map(month => expected_score(season, month))
   expect percents[0] != percents[1]
@@ -43,5 +43,21 @@ test "each month's figures come with its storm, and taps don't disturb the seaso
 
   tab.click("Pause")
   wait(1m)
-  expect tab.texts(css(".caption")) == ["August"]
+  expect captions(tab) == ["August"]
+}
+
+test "all four months have their scores before the report, and the last mountain leads to the first" {
+  set_time_limit(3m)
+  tab = open_game()
+  choose_mountain(tab, "Cinder Cone")
+  play_to_season(tab, [])
+  wait(25500ms)
+  expect captions(tab) == ["September storm"]
+  expect tab.texts(css(".months b")) == ["67%", "55%", "46%", "31%"]
+  wait(1s)
+  expect results(tab)[0] == "31%"
+  expect figure(tab, "Dislodged") == "126" and figure(tab, "Fallen off") == "8"
+  tab.click("Next mountain")
+  expect tab.is_visible("Start digging")
+    and tab.is_visible(role(:img, "Larch Knob, with the crew heading right"))
 }

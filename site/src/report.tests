@@ -2,7 +2,7 @@ import test_tabs { BrowserTab, css, in_row, role, wait }
 import ./helpers/model { expected_fate, expected_fates, expected_score }
 import ./helpers/pixels { clear_steps, color_at, expected_color, tread }
 import ./helpers/playing { choose_mountain, open_game, open_report, play_to_season }
-import ./helpers/reading { fates, figure }
+import ./helpers/reading { are_maps_this_wide, fates, figure, results }
 import ./rules/grid { Spot }
 import ./rules/score { Fate }
 import ./rules/slopes { good_presses, season_on, zigzag }
@@ -100,8 +100,7 @@ test "zooming one map zooms the other" {
   whole = tab.bounding_box(css("#before")).width
   tab.click("Zoom in")
   wait(1s)
-  expect tab.bounding_box(css("#before")).width.is_near(2.0 * whole, 1.0)
-  expect tab.bounding_box(css("#after")).width.is_near(2.0 * whole, 1.0)
+  expect are_maps_this_wide(tab, 2.0 * whole)
 }
 
 // Whether the map has this color, give or take `slack`, anywhere across a spot's cell.
@@ -128,4 +127,19 @@ test "the key's samples have the colors that tracks and gullies have on the map"
     expect has_color(tab, "#after", shortcut, color, slack)
     expect not has_color(tab, "#before", shortcut, color, slack)
   }
+}
+
+test "a trail is praised from 95% up, and one step short of that it's told what did the harm" {
+  set_time_limit(3m)
+  lower = [6, 15, 23, 38, 48, 61, 78, 86, 90, 97, 109].list()
+  (upper, (score, in_use), advice) = each(
+    (
+      [113, 115, 121, 125, 129].list(),
+      ("95%", "149"),
+      "Hikers and rain both respect this line. It will outlast the crew.",
+    ),
+    ([112, 115, 121, 125, 129, 137].list(), ("94%", "148"), "Shortcuts did the most harm."),
+  )
+  tab = open_report(presses: lower + upper)
+  expect results(tab)[..2] == [score, in_use] and tab.has_text(css(".lead"), advice)
 }

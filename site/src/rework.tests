@@ -1,12 +1,13 @@
 // Digging part of a trail again, in the page.
-import test_tabs { css, role, wait }
+import test_tabs { BrowserTab, css, role, wait }
 import ./helpers/pixels { canvas, color_at, expected_color, shows_dashes, shows_stone, tread }
 import ./helpers/playing {
   choose_mountain, dig_to, dig_to_report, dig_to_season, open_report, play_to_report, start_rework,
   turn_at,
 }
 import ./helpers/reading {
-  bend_cost, figure, is_waiting_at_row_25, listed_bests, news, results, steps_dug, worksite,
+  are_maps_this_wide, bend_cost, figure, is_waiting_at_row_25, listed_bests, news, results,
+  steps_dug, worksite,
 }
 import ./helpers/saving { open_saved }
 import ./helpers/trails {
@@ -155,6 +156,55 @@ test "going back keeps a best score that the reworked trail set, and doesn't cla
   expect listed_bests(tab)[0] == "Larch Knob 62%"
 }
 
+test "a trail with a step more in use and the same score doesn't replace the best one" {
+  set_time_limit(3m)
+  tab = open_report()
+  start_rework(tab)
+  turn_at(tab, 56)
+  dig_to_report(tab)
+  expect results(tab)[..2] == ["48%", "76"] and figure(tab, "Dislodged") == "95"
+  expect news(tab) == ["Same as before"]
+  tab.press("r")
+  tab.click("Rework best trail")
+  expect results(tab) == first_results
+}
+
+// The report of the improved trail, as a rework of the first.
+fn open_improved_report() -> BrowserTab {
+  tab = open_report()
+  start_rework(tab)
+  turn_at(tab, 45)
+  dig_to_report(tab)
+  tab
+}
+
+test "after two reworks, the old trail is the one just before, and there's no further way back" {
+  set_time_limit(3m)
+  tab = open_improved_report()
+  start_rework(tab)
+  turn_at(tab, 30)
+  dig_to_report(tab)
+  expect results(tab)[0] == "55%" and news(tab) == ["Down from 62%"]
+  tab.click("Keep the old trail")
+  expect results(tab) == improved_results and not tab.is_visible("Keep the old trail")
+  expect bend_cost(tab) == "Bend 4 of 9 cost 34 steps: 30 bypassed, 1 buried, 3 washed out."
+}
+
+test "going back from a report keeps the maps' zoom, and going back from the crew doesn't" {
+  set_time_limit(3m)
+  tab = open_improved_report()
+  tab.resize(1280, 800)
+  whole = tab.bounding_box(css("#after")).width
+  tab.click("Zoom in")
+  tab.click("Keep the old trail")
+  wait(1s)
+  expect results(tab) == first_results and tab.is_focused(css(".verdict h2"))
+  expect are_maps_this_wide(tab, 2.0 * whole)
+  tab.press("d")
+  tab.click("Keep the old trail")
+  expect are_maps_this_wide(tab, whole)
+}
+
 test "Try again and Next mountain leave the rework behind" {
   set_time_limit(3m)
   tab = open_report()
@@ -169,10 +219,7 @@ test "Try again and Next mountain leave the rework behind" {
 
 test "after a reload, the best trail's report opens at once, and can be reworked" {
   set_time_limit(3m)
-  tab = open_report()
-  start_rework(tab)
-  turn_at(tab, 45)
-  dig_to_report(tab)
+  tab = open_improved_report()
   if each(true, false) { tab.reload() } else { tab.press("r") }
   choose_mountain(tab, "Marmot Ridge")
   expect not tab.is_visible("Rework best trail")

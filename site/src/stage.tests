@@ -1,11 +1,23 @@
-import test_tabs { BrowserTab, wait }
+import test_tabs { BrowserTab, css, wait }
 import ./helpers/pixels { canvas, color_at, shows_stone, tread }
-import ./helpers/playing { choose_mountain, dig_to, open_game, play, play_to_season }
-import ./helpers/reading { figure, results }
+import ./helpers/playing { choose_mountain, dig_to, open_game, play, play_to_season, reach }
+import ./helpers/reading { captions, figure, results }
 import ./rules/grid { Spot }
 import ./rules/slopes { climb_of, season_on }
 
 with test_tabs
+
+test "the caption says what to do until the first hairpin, which a right click doesn't make" {
+  tab = open_game()
+  expect captions(tab) == ["Tap the mountain to start"]
+  tab.press("space")
+  reach(tab, 10)
+  tab.right_click(css(canvas))
+  reach(tab, 19)
+  expect figure(tab, "Hairpins") == "0" and captions(tab) == ["Tap or press Space to turn"]
+  reach(tab, 29)
+  expect figure(tab, "Hairpins") == "1" and captions(tab).is_empty()
+}
 
 test "the stones that are counted and drawn are those that the turns dug out" {
   set_time_limit(2m)

@@ -76,3 +76,10 @@ pub fn dig_to_report(tab: BrowserTab) {
   dig_to_season(tab)
   tab.press("s")
 }
+
+// Presses a key, and says whether the page still reads the same.
+pub fn ignores(tab: BrowserTab, key: Str) -> Bool {
+  before = tab.screen()
+  tab.press(key)
+  tab.screen() == before
+}

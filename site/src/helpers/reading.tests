@@ -43,5 +43,12 @@ pub fn results(tab: BrowserTab) -> List<Text> {
 
 pub fn news(tab: BrowserTab) -> List<Text> { tab.texts(css(".verdict .badge")) }
 
+pub fn are_maps_this_wide(tab: BrowserTab, width: F64) -> Bool {
+  ["#before", "#after"].all(map => tab.bounding_box(css(map)).width.is_near(width, 1.0))
+}
+
+// What's written on the mountain.
+pub fn captions(tab: BrowserTab) -> List<Text> { tab.texts(css(".caption")) }
+
 // Each mountain at the trailhead, with its best score if it has one.
 pub fn listed_bests(tab: BrowserTab) -> List<Text> { tab.texts(css(".peaks label")) }
