@@ -192,10 +192,6 @@ progress::-webkit-progress-bar { background: var(--seam) }
 .guide .crag { background: conic-gradient(from 135deg at 50% 15%, #46425a 40deg, #948d9c 0 90deg, #0000 0) 0 0 / 15px 15px #5d5868 }
 
 i.hiker { width: 12px; height: 12px; border-radius: 6px }
-.hiker.runner { background: #ff4f8b }
-.hiker.day_hiker { background: #ffd93b }
-.hiker.backpacker { background: #4fd0e8 }
-.hiker.stroller { background: #c9a4ff }
 
 .months { display: flex; gap: 6px; margin: 0; padding: 0; list-style: none }
 .months li {
@@ -212,12 +208,6 @@ i.hiker { width: 12px; height: 12px; border-radius: 6px }
 
 .months li[aria-current] { border-color: var(--gold) }
 .months b { display: block; font-size: 1.25rem; color: var(--cream) }
-
-/* These match the colors in src/picture/map.stet. */
-.fate-in_use { background: #fff0c8 }
-.fate-bypassed { background: #6f7f5c }
-.fate-buried { background: #d63a2a }
-.fate-washed_out { background: #35a7e8 }
 
 .bar { display: flex; height: 12px; overflow: hidden; border-radius: 6px }
 .bar i { transition: flex-grow 0.5s }

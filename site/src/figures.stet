@@ -1,5 +1,7 @@
-// The counts that are shown in more than one phase of the game.
+// The counts and keys that are shown in more than one phase of the game.
 import icons { Icon }
+import ./picture/colors { color_of, shirt_of }
+import ./rules/hikers { Kind }
 import ./rules/score { Fate, Score, star_scores }
 import ./rules/stones { Rockfall }
 
@@ -9,15 +11,22 @@ pub view Fates(score: Score) {
     <h3>"The trail's {score.fates.size} steps"</h3>
     <div class="bar" aria-hidden="true">
       for fate in Fate.all {
-        <i class="fate-{fate.name}" style.flex-grow={score.steps(fate)}></i>
+        <i style.background-color={color_of(fate)} style.flex-grow={score.steps(fate)}></i>
       }
     </div>
     <dl class="fates">
       for fate in Fate.all {
-        <div><dt><i class="fate-{fate.name}"></i>{fate.label}</dt><dd>{score.steps(fate)}</dd></div>
+        <div>
+          <dt><i style.background-color={color_of(fate)}></i>{fate.label}</dt>
+          <dd>{score.steps(fate)}</dd>
+        </div>
       }
     </dl>
   </div>
+}
+
+pub view Shirt(kind: Kind) {
+  <i class="hiker" style.background-color={shirt_of(kind)}></i>
 }
 
 pub view StoneCount(rockfall: Rockfall) {

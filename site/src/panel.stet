@@ -1,7 +1,7 @@
 // What's beside the mountain, or below it on a phone.
 import icons { Icon }
 import ./bend { KeepOldTrail }
-import ./figures { Fates, Stars, StoneCount }
+import ./figures { Fates, Shirt, Stars, StoneCount }
 import ./game { Outcome }
 import ./keys
 import ./rules/calendar { Day }
@@ -137,7 +137,7 @@ view Crowd() {
     <h3>"On the trail"</h3>
     <ul class="guide">
       for kind in Kind.all {
-        <li><i class="hiker {kind.name}"></i><p><b>{kind.label}</b>" {habit_of(kind)}"</p></li>
+        <li><Shirt kind={kind}/><p><b>{kind.label}</b>" {habit_of(kind)}"</p></li>
       }
     </ul>
   </div>

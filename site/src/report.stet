@@ -5,12 +5,11 @@ import page
 import extra/gestures { Pointers }
 import extra/zoomable { Zoom, Zoomable }
 import ./bend { BendCost, KeepOldTrail }
-import ./figures { Fates, Stars, StoneCount }
+import ./figures { Fates, Shirt, Stars, StoneCount }
 import ./game { Outcome }
+import ./picture/colors { bend_color, gully_bank_color, gully_color, track_color }
 import ./picture/layout { Point }
-import ./picture/map {
-  bend_color, closest_bend, draw_survey, gully_bank_color, gully_color, track_color,
-}
+import ./picture/map { closest_bend, draw_survey }
 import ./picture/mountain
 import ./picture/pen { Pen, wash }
 import ./picture/resets { lasting_pen_for }
@@ -153,7 +152,7 @@ view Cutters(season: Season) {
     <dl class="cutters">
       for kind in Kind.all {
         <div>
-          <dt><i class="hiker {kind.name}"></i>{kind.label}</dt>
+          <dt><Shirt kind={kind}/>{kind.label}</dt>
           <dd>{corners_cut(season, kind).to_fixed(1)}</dd>
         </div>
       }

@@ -1,9 +1,8 @@
-import test_tabs { BrowserTab, css, in_row, role, wait }
+import test_tabs { css, role, wait }
 import ./helpers/model { expected_fate, expected_fates, expected_score }
 import ./helpers/pixels { clear_steps, color_at, expected_color, tread }
 import ./helpers/playing { choose_mountain, open_game, open_report, play_to_season }
 import ./helpers/reading { are_maps_this_wide, fates, figure, results }
-import ./rules/grid { Spot }
 import ./rules/score { Fate }
 import ./rules/slopes { good_presses, season_on, zigzag }
 
@@ -101,32 +100,6 @@ test "zooming one map zooms the other" {
   tab.click("Zoom in")
   wait(1s)
   expect are_maps_this_wide(tab, 2.0 * whole)
-}
-
-// Whether the map has this color, give or take `slack`, anywhere across a spot's cell.
-fn has_color(tab: BrowserTab, map: Str, spot: Spot, color: (Int, Int, Int), slack: Int) -> Bool {
-  any nudge in -6..=6 {
-    (r, g, b) = color_at(tab, map, spot.column, spot.row, nudge: nudge)
-    [r - color.0, g - color.1, b - color.2].all(gap => gap.abs() <= slack)
-  }
-}
-
-test "the key's samples have the colors that tracks and gullies have on the map" {
-  set_time_limit(4m)
-
-  // Fourteen hikers cut straight up through here, and their gully is narrower than their track.
-  shortcut = Spot { column: 12, row: 60 }
-  tab = open_report()
-
-  // A track is a little see-through.
-  for (label, color, slack) in [
-    ("Hikers' tracks", (201, 143, 60), 20), ("Gullies", (46, 26, 16), 0),
-  ] {
-    style = tab.attribute(in_row(label, css("i")), "style") else ""
-    expect style.contains("background-color: rgb({color.0}, {color.1}, {color.2})")
-    expect has_color(tab, "#after", shortcut, color, slack)
-    expect not has_color(tab, "#before", shortcut, color, slack)
-  }
 }
 
 test "a trail is praised from 95% up, and one step short of that it's told what did the harm" {

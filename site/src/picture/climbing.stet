@@ -4,6 +4,7 @@ import ../rules/climb { Climb }
 import ../rules/effort { is_buried }
 import ../rules/grid { Spot, top_row }
 import ../rules/peaks
+import ./colors { color_of }
 import ./layout { Point, column_width, point_of, row_height }
 import ./path { draw_flag, draw_signpost, draw_tread, mark_step, point_along }
 import ./pen { Pen, disc }
@@ -35,7 +36,7 @@ fn draw_rockfall(pen: Pen, climb: Climb, points: [Point], progress: F64, kept_st
     stones[kept_stones..].filter(stone => not has_landed(stone, rolled_in_climb(stone, progress)))
   for step in climb.trail.steps {
     if is_buried(climb.rockfall, step) and not rolling.any(stone => stone.end() == step) {
-      mark_step(pen, points, step.row, path.buried_color)
+      mark_step(pen, points, step.row, color_of(:buried))
     }
   }
 

@@ -3,25 +3,13 @@ import browser
 import ../rules/bends { Bend }
 import ../rules/ground { Ground }
 import ../rules/rain { real_gully }
-import ../rules/score { Fate }
 import ../rules/survey { Survey, Track }
 import ../rules/trail { Trail }
+import ./colors { bend_color, color_of, gully_bank_color, gully_color, track_color }
 import ./layout { Point, point_of }
 import ./path { draw_flag, draw_signpost, draw_tread, mark_step, smoothed }
 import ./pen { Pen, line, polygon, ring }
 import ./rubble
-
-pub const track_color: Literal = "#c98f3c"
-pub const gully_color: Literal = "#2e1a10"
-pub const gully_bank_color: Literal = "#6b3f1f"
-pub const bend_color: Literal = "#ff4df0"
-
-pub table color_of(fate: Fate) -> Str {
-  :in_use     => path.tread_color
-  :bypassed   => "#6f7f5c"
-  :buried     => path.buried_color
-  :washed_out => "#35a7e8"
-}
 
 pub fn draw_survey(pen: Pen, survey: Survey, chosen: read Bend?) {
   draw_tracks(pen, survey.tracks)

@@ -2,11 +2,10 @@
 import browser
 import math
 import ../rules/grid { Column, Spot }
+import ./colors { color_of }
 import ./layout { Point, point_of }
 import ./pen { Pen, line, polygon }
 
-pub const tread_color = "#fff0c8"
-pub const buried_color = "#d63a2a"
 pub const edge_color = "#5b3a1e"
 
 // `steps` may be fractional, and stops at the path's ends.
@@ -29,7 +28,7 @@ pub fn smoothed(path: [Spot]) -> List<Point> {
 
 pub fn draw_tread(pen: Pen, points: [Point]) {
   line(pen, points, edge_color, 7.5)
-  line(pen, points, tread_color, 4.5)
+  line(pen, points, color_of(:in_use), 4.5)
 }
 
 // Paints over one step of the trail, from halfway back to the step before to halfway to the next.

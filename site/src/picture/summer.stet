@@ -2,21 +2,15 @@
 import browser
 import ../rules/calendar { Day }
 import ../rules/grid
-import ../rules/hikers { Kind, Walk }
+import ../rules/hikers { Walk }
 import ../rules/survey { Survey }
+import ./colors { shirt_of, track_color }
 import ./layout { Point, height, point_of, width }
-import ./map { draw_gullies, draw_tracks, draw_trail, track_color }
+import ./map { draw_gullies, draw_tracks, draw_trail }
 import ./path { point_along, smoothed }
 import ./pen { Pen, line, wash }
 import ./people { draw_person }
 import ./rubble { draw_stone, rolled_in_storm, rows_to_roll }
-
-table shirt_of(kind: Kind) -> Str {
-  :runner     => "#ff4f8b"
-  :day_hiker  => "#ffd93b"
-  :backpacker => "#4fd0e8"
-  :stroller   => "#c9a4ff"
-}
 
 // `before` and `after` are the surveys from the two ends of the month.
 pub fn draw_day(pen: Pen, day: Day, walks: [Walk], before: Survey, after: Survey) {
