@@ -1,3 +1,4 @@
+/* This has how each part looks, and then, under "Layouts", all that depends on the window. */
 @import "stet/look";
 
 @palette { color: #f0a63c; gray: warm }
@@ -19,43 +20,27 @@
 body {
   display: grid;
   grid-template-columns: minmax(0, 1fr);
-  align-content: center;
   min-height: 100dvh;
   background: radial-gradient(ellipse at 50% 30%, #243a31, var(--night) 75%) fixed var(--night);
 }
 
-/* On a wide screen the mountain is as tall as the window, with everything else beside it. */
 .game {
-  --stage-width: min((100dvh - 40px) * 0.8, 100vw - 420px);
   display: grid;
-  grid-template: "stage header" auto "stage panel" 1fr / auto 340px;
-  gap: 16px 36px;
   justify-content: center;
   align-content: center;
   box-sizing: border-box;
-  padding: 20px;
   color: #f6f1e4;
   background: none;
   outline: none;
 }
 
-/* The page is centered, and a shorter panel mustn't move things under the finger that started. */
+/* The page may be centered, and a shorter panel mustn't move things under the finger that started.
+   50rem is just over what the tallest one needs, which is the trailhead's on a touch screen. */
 .game:has(.stage) { min-height: min(100dvh, 50rem) }
 
-.game > header {
-  grid-area: header;
-  display: flex;
-  align-items: start;
-  justify-content: space-between;
-}
+.game > header { grid-area: header; display: flex; justify-content: space-between }
 
-h1 {
-  margin: 0;
-  font-size: 2.1rem;
-  line-height: 1.05;
-  color: var(--cream);
-}
-
+h1 { margin: 0; line-height: 1.05; color: var(--cream) }
 h2 { margin: 0; font-size: 1.4rem }
 
 .tools { display: flex; gap: 2px }
@@ -71,10 +56,7 @@ dialog.help { width: min(34rem, 100vw - 24px); background: #1f332b }
 
 .stage {
   grid-area: stage;
-  position: sticky;
-  top: 20px;
   align-self: start;
-  width: var(--stage-width);
   container-type: inline-size;
   overflow: hidden;
   border-radius: 14px;
@@ -142,10 +124,9 @@ button { touch-action: manipulation }
 button.big { min-height: 52px; font-size: 1.1rem; font-weight: 700 }
 button.primary { background: var(--gold); color: #2a1c08 }
 
-/* Finish keeps well above Start digging's place, where the next tap is meant for Turn. */
 .steering { display: grid; grid-template-columns: 1fr auto; row-gap: 14px }
 .steering :is(progress, .big) { grid-column: 1 / -1 }
-.finish { grid-area: 1 / 2; margin-block: -8px; width: 8rem; height: auto; padding-inline: 10px; font-size: 0.875rem; line-height: 1.2; white-space: normal; text-align: start }
+.finish { height: auto; padding-inline: 10px; font-size: 0.875rem; line-height: 1.2; white-space: normal; text-align: start }
 
 progress { width: 100%; background: var(--seam) }
 progress::-webkit-progress-bar { background: var(--seam) }
@@ -233,27 +214,19 @@ i.hiker { width: 12px; height: 12px; border-radius: 6px }
 
 .marks .outline { border: 2px solid }
 
-.maps {
-  grid-area: stage;
-  display: grid;
-  grid-template-columns: 1fr 1fr;
-  gap: 12px;
-  align-self: start;
-  width: min((100dvh - 80px) * 1.6, 100vw - 420px);
-}
-
+.maps { grid-area: stage; display: grid; grid-template-columns: 1fr 1fr; align-self: start }
 .maps figure { min-width: 0; margin: 0 }
 .maps figcaption { margin: 0 0 6px; color: var(--faint) }
-.maps figcaption b { font: 700 1.3rem var(--font-heading); color: var(--cream) }
+.maps figcaption b { font: 700 var(--map-title-size) var(--font-heading); color: var(--cream) }
 .maps .zoomable-frame { border-radius: 14px }
 .maps button { background: #ffffff1c; color: var(--cream) }
-.maps .zoomable-buttons { inset: auto 0 calc(100% + 6px) auto; flex-direction: row }
+.maps .zoomable-buttons { flex-direction: row }
 
 /* The maps zoom together, so one set of buttons does for both. */
 .maps figure:first-child .zoomable-buttons { display: none }
 
 .verdict h2 { font-size: 1.05rem; font-weight: 500; outline: none }
-.verdict h2 b { display: block; font: 700 4rem/1 var(--font-heading); color: var(--gold) }
+.verdict h2 b { display: block; font: 700 var(--score-size)/1 var(--font-heading); color: var(--gold) }
 .rating { display: flex; flex-wrap: wrap; align-items: center; gap: 4px 10px; margin-top: 8px; color: var(--faint) }
 .rating svg { width: 26px; height: 26px }
 
@@ -274,68 +247,131 @@ i.hiker { width: 12px; height: 12px; border-radius: 6px }
 .stars { display: inline-flex; gap: 2px; color: #ffffff50 }
 .stars .won { color: var(--gold); fill: var(--gold) }
 
-/* In a small window there's no room for the zoom buttons beside a caption, so they go below. */
+/* Layouts
+
+   A window makes three separate choices, and each has a section below. They can be read in any
+   order. A block that's inside another is for some of that one's windows, and adds to it.
+
+   1. The panel     beside     over 760 wide, or from 640 wide if it's wider than it's high
+                    below      any other window
+   2. The maps      roomy      at least 960 by 480
+                    stacked    under 640 wide, or up to 760 wide and at least 800 high
+                    squeezed   any other window
+   3. The score     full       at least 480 high
+                    lowest     under 400 high and at least 640 wide
+                    low        any other window
+
+   src/layout.tests has what they promise. */
+
+:root {
+  --panel-width: 340px;
+
+  /* The 80px are the gap of 36, the padding of 20 on each side, and 4 to spare. */
+  --room-beside-panel: calc(100vw - var(--panel-width) - 80px);
+
+  /* A picture is 0.8 times as wide as it's high, so two of this width fill the window's height, but
+     for 80px of padding and captions. */
+  --widest-maps: calc((100dvh - 80px) * 1.6);
+}
+
+/* 1. The panel */
+
+/* Below. The mountain still has to fit the window, under 60px of header and padding. */
+body { align-content: start }
+
+.game {
+  grid-template: "header" "stage" "panel" / minmax(0, 520px);
+  gap: 10px;
+  padding: 10px 10px 24px;
+}
+
+.game > header { align-items: center }
+h1 { font-size: 1.3rem }
+.stage { position: relative; justify-self: center; width: min(100%, (100dvh - 60px) * 0.8) }
+
+/* The panel may be out of view, so Finish takes the title's place, and leaves 6rem for the tools. */
+.game:has(.finish) { position: relative }
+.game:has(.finish) h1 { opacity: 0 }
+.panel:has(.finish) { position: static }
+.finish { position: absolute; grid-area: header; inset: 0 auto auto 0; max-width: calc(100% - 6rem) }
+
+/* Beside. The mountain is as tall as the window, but for the padding. */
+@media (width > 760px), (width >= 640px) and (orientation: landscape) {
+  body { align-content: center }
+
+  .game {
+    grid-template: "stage header" auto "stage panel" 1fr / auto var(--panel-width);
+    gap: 16px 36px;
+    padding: 20px;
+  }
+
+  .game > header { align-items: start }
+  h1 { font-size: 2.1rem }
+  .stage { position: sticky; top: 20px; width: min((100dvh - 40px) * 0.8, var(--room-beside-panel)) }
+
+  /* If the mountain's name is above the fold, Finish goes beside that instead. It's still well above
+     Start digging's place, where the next tap is meant for Turn. */
+  @media (height >= 240px) {
+    .game:has(.finish) { position: static }
+    .game:has(.finish) h1 { opacity: 1 }
+    .panel:has(.finish) { position: relative }
+    .finish { position: static; grid-area: 1 / 2; margin-block: -8px; width: 8rem; max-width: none }
+  }
+}
+
+/* 2. The maps */
+
+/* Roomy. They take the mountain's place, and the zoom buttons are beside a caption. */
+@media (width >= 960px) and (height >= 480px) {
+  .maps {
+    --map-title-size: 1.3rem;
+    gap: 12px;
+    width: min(var(--widest-maps), var(--room-beside-panel));
+  }
+
+  .maps .zoomable-buttons { inset: auto 0 calc(100% + 6px) auto }
+}
+
+/* Stacked or squeezed. There's no room for the zoom buttons beside a caption, so they go below.
+   Stacked maps need nothing more, since they fill the column above the panel. */
 @media (width < 960px), (height < 480px) {
-  .maps { gap: 6px }
+  .maps { --map-title-size: 1.05rem; gap: 6px }
   .maps figcaption { font-size: 0.75rem }
-  .maps figcaption b { font-size: 1.05rem }
   .maps .zoomable-buttons { position: static; justify-content: end; margin-top: 6px }
   .rating .badge { font-size: 0.8rem }
-}
 
-/* With no room beside the panel, the mountain goes above it, and still has to fit the window. */
-@media (max-width: 760px) and (orientation: portrait), (width < 640px) {
-  .game {
-    --stage-width: min(100%, (100dvh - 60px) * 0.8);
-    grid-template: "header" "stage" "panel" / minmax(0, 520px);
-    gap: 10px;
-    padding: 10px 10px 24px;
+  /* Squeezed. The report has a frame of its own, in place of section 1's. The panel is beside the
+     maps even in an upright window, where the bend's buttons would otherwise be below the fold. */
+  @media (width > 760px), (width >= 640px) and (height < 800px) {
+    .game:has(.maps) {
+      grid-template: "stage header" auto "stage panel" 1fr / auto minmax(0, var(--panel-width));
+      gap: var(--squeezed-row-gap) 14px;
+      padding: 10px;
+    }
+
+    .game:has(.maps) h1 { font-size: var(--squeezed-title-size) }
+
+    /* They stay in view as the panel scrolls. 64vw gives each map its 200px in a window of 640. */
+    .maps { position: sticky; top: 10px; width: min(var(--widest-maps), 64vw) }
   }
-
-  body { align-content: start }
-  .game > header { align-items: center }
-  h1 { font-size: 1.3rem }
-  .stage { position: relative; top: 0; justify-self: center }
-  .maps { width: 100% }
 }
 
-/* In a small window the report's panel gives way to the maps, which stay in view as it scrolls.
-   That goes for an upright one too, if it's too low for the bend's buttons to be below the maps. */
-@media (760px < width < 960px),
-  (640px <= width <= 760px) and (height < 800px),
-  (width >= 960px) and (height < 480px) {
-  .game:has(.maps) {
-    grid-template: "stage header" auto "stage panel" 1fr / auto minmax(0, 340px);
-    gap: 10px 14px;
-    padding: 10px;
-  }
+/* 3. The score */
 
-  .game:has(.maps) h1 { font-size: 1.1rem }
-  .maps { position: sticky; top: 10px; width: min((100dvh - 80px) * 1.6, 64vw) }
-}
+/* Full. */
+.game { --score-size: 4rem; --squeezed-title-size: 1.1rem; --squeezed-row-gap: 10px }
 
-/* In a low window, the score leaves room for the chosen bend and its buttons. */
+/* Low. The score leaves room for the chosen bend and its buttons. */
 @media (height < 480px) {
+  .game { --score-size: 2.6rem }
   .panel:has(.verdict) { gap: 8px }
   .verdict h2 { font-size: 0.875rem }
-  .verdict h2 b { font-size: 2.6rem }
   .rating { gap: 2px 6px; margin-top: 4px; font-size: 0.8rem }
   .rating svg { width: 18px; height: 18px }
   .bend { gap: 4px; padding: 6px }
-}
 
-/* In the lowest, a touch screen's taller buttons need some of the title's room too. */
-@media (width >= 640px) and (height < 400px) {
-  .game:has(.maps) { row-gap: 2px }
-  .game:has(.maps) h1 { font-size: 0.875rem }
-  .verdict h2 b { font-size: 2rem }
-}
-
-/* Where the panel is below the mountain or the fold, Finish takes the title's place, since the
-   mountain can't give way. */
-@media (max-width: 760px) and (orientation: portrait), (width < 640px), (height < 240px) {
-  .game:has(.finish) { position: relative }
-  .game:has(.finish) h1 { opacity: 0 }
-  .panel:has(.finish) { position: static }
-  .finish { position: absolute; grid-area: header; inset: 0 auto auto 0; margin: 0; width: auto; max-width: calc(100% - 6rem) }
+  /* Lowest. A touch screen's taller buttons need some of the title's room too. */
+  @media (width >= 640px) and (height < 400px) {
+    .game { --score-size: 2rem; --squeezed-title-size: 0.875rem; --squeezed-row-gap: 2px }
+  }
 }
