@@ -13,18 +13,22 @@ import ./stage { Stage }
 // seed.
 claim never uses Random except [sound.rattle]
 
+// This changes whenever the game moves on to another screen. That's nearly always another phase,
+// but Keep the old trail goes straight from a rework's report to a plain one.
+live screen = (game.phase, game.rework is not none)
+
 view Page() {
   // On a small screen, the button that moved the game on may have been far below the mountain.
   task show_mountain {
-    restart on game.phase, game.rework is none
+    restart on @screen
 
     if game.phase is :ready | :waiting | :climbing | :report { Window.scroll_to("game") }
   }
 
   <main id="game" class="game dark" on.keydown={keys.hear(event)}>
     <header><h1>"The Switchback Builder"</h1><Tools/></header>
-    if game.phase == :report and game.outcome is some(outcome) {
-      <Maps outcome={outcome}/>
+    if game.state is :report(report) {
+      <Maps outcome={report.outcome} chosen_bend={report.chosen_bend}/>
     } else {
       <Stage/>
     }
@@ -33,16 +37,13 @@ view Page() {
 }
 
 view Panel() {
-  if game.phase == :ready {
-    <Trailhead/>
-  } else if game.phase is :waiting | :climbing | :summit {
-    <Worksite/>
-  } else if game.outcome is some(outcome) {
-    if game.day is some(day) {
-      <Summer outcome={outcome} day={day}/>
-    } else {
-      <Report key={game.rework is none} outcome={outcome}/>
-    }
+  match game.state {
+    :ready => <Trailhead/>
+    :waiting(_) | :climbing(_) | :summit(_) => <Worksite/>
+    :season(report) => if game.day is some(day) { <Summer outcome={report.outcome} day={day}/> }
+    // The key gives the old trail's score the focus when it comes back. The maps have no key, so
+    // they keep their zoom.
+    :report(report) => <Report key={@screen} report={report}/>
   }
 }
 

@@ -3,18 +3,16 @@ import icons { Icon }
 import ./game
 import ./rules/bends { Bend }
 
-pub view BendCost(bends: [Bend]) {
-  live chosen = game.chosen_bend
-
+pub view BendCost(bends: [Bend], chosen: Int) {
   <div class="bend" role="group" aria-label="Bends" tabindex="-1">
     <p role="status">
-      <b>"Bend {@chosen + 1} of {bends.size}"</b>" cost {cost_of(bends[@chosen])}."
+      <b>"Bend {chosen + 1} of {bends.size}"</b>" cost {cost_of(bends[chosen])}."
     </p>
     <div class="row">
-      <button disabled={@chosen == 0} on.click={game.choose_bend(@chosen - 1)}>
+      <button disabled={chosen == 0} on.click={game.choose_bend(chosen - 1)}>
         <Icon name={icons.arrow_down}/>"Lower bend"
       </button>
-      <button disabled={@chosen == bends.size - 1} on.click={game.choose_bend(@chosen + 1)}>
+      <button disabled={chosen == bends.size - 1} on.click={game.choose_bend(chosen + 1)}>
         <Icon name={icons.arrow_up}/>"Higher bend"
       </button>
     </div>

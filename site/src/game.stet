@@ -12,9 +12,6 @@ import ./rules/survey { Survey, surveys_of }
 import ./rules/trail { Trail }
 import ./sound
 
-// The crew is `ready` at the foot of a fresh mountain, and `waiting` to dig part of a trail again.
-pub type Phase = ready | waiting | climbing | summit | season | report
-
 // The whole season is worked out at the summit, and then played back.
 pub data Outcome { season: Season, surveys: List<Survey>, bends: List<Bend> }
 
@@ -25,22 +22,59 @@ pub fn Outcome.last(self) -> read Survey { @surveys[@surveys.size - 1] }
 // The trail that's being dug again, and as much of its climb as was kept.
 pub data Rework { previous: Outcome, kept: Climb }
 
+// All that's told of a finished trail. It's made at the summit, and shown after the season.
+pub data Report {
+  outcome: Outcome,
+  // This is none unless the trail has just been reworked.
+  rework: Rework?,
+  // Whether the trail has just beaten an earlier score.
+  is_new_best: Bool,
+  // The position among the outcome's bends of the one that's shown.
+  chosen_bend: Int,
+}
+
+fn Report.new(outcome: Outcome, rework: Rework? = none, is_new_best: Bool = false) -> Report {
+  Report { outcome, rework, is_new_best, chosen_bend: costliest(outcome.bends) }
+}
+
+// The crew is `ready` at the foot of a fresh mountain, and `waiting` to dig part of a trail again.
+pub type Phase = ready | waiting | climbing | summit | season | report
+
+// Each phase, with what the game has to know during it.
+pub type State =
+  | ready
+  | waiting(Rework)
+  | climbing(Rework?)
+  | summit(Report)
+  | season(Report)
+  | report(Report)
+
 pub var peak = Peak.larch
-pub var phase = Phase.ready
+pub var state = State.ready
 pub var is_paused = false
 pub var climb = new_climb(:larch)
 
 // How many steps the crew has had time for. The rules are always up to a step ahead of this.
 pub var progress = 0.0
 
-pub var outcome: Outcome? = none
 var season_seconds = 0.0
 
-// This lasts from the waiting crew through the new trail's report.
-pub var rework: Rework? = none
+pub live phase: Phase = match @state {
+  :ready => :ready
+  :waiting(_) => :waiting
+  :climbing(_) => :climbing
+  :summit(_) => :summit
+  :season(_) => :season
+  :report(_) => :report
+}
 
-// The position among the outcome's bends of the one that the report shows.
-pub var chosen_bend = 0
+// This lasts from the waiting crew through the new trail's report.
+pub live rework: Rework? = match @state {
+  :ready => none
+  :waiting(rework) => rework
+  :climbing(rework) => rework
+  :summit(report) | :season(report) | :report(report) => report.rework
+}
 
 live saved = storage.slot("logbook", Logbook(), from_text: Logbook.from_text)
 pub live logbook = @saved.value
@@ -62,18 +96,13 @@ pub live dashed_line: List<Column>? = if @phase is not :ready | :waiting | :clim
   @logbook.best(@peak)?.columns
 }
 
-// Whether the trail that was finished last has beaten an earlier score.
-pub var is_new_best = false
-
 pub live day: Day? = if @phase == :season { day_at(@season_seconds) } else { none }
 pub live is_under_way = @phase is :climbing | :summit | :season
 
 // From the moment that the crew is at the top, the logbook has this trail or one as good. So it
 // doesn't matter how or when the player leaves.
-tested claim if @phase is :summit | :season | :report {
-  @outcome is some(outcome)
-    and @logbook.best(@peak) is some(best)
-    and best.percent >= outcome.last().score.percent()
+tested claim if @state is :summit(report) | :season(report) | :report(report) {
+  @logbook.best(@peak) is some(best) and best.percent >= report.outcome.last().score.percent()
 }
 
 fn new_climb(chosen: Peak) -> Climb { Climb(chosen.ground(), chosen.seed) }
@@ -81,21 +110,19 @@ fn new_climb(chosen: Peak) -> Climb { Climb(chosen.ground(), chosen.seed) }
 // Goes back to the foot of a mountain.
 pub fn choose(chosen: Peak) {
   @peak = chosen
-  @rework = none
   station_crew(:ready, new_climb(chosen))
 }
 
 pub fn dig_again() {
-  if @phase != :report { return }
-  previous = @outcome else return
-  kept = Climb.before_bend(@peak.ground(), @peak.seed, previous.season.trail, @chosen_bend)
-  @rework = Rework { previous, kept }
-  station_crew(:waiting, kept)
+  :report(report) = @state else return
+  trail = report.outcome.season.trail
+  kept = Climb.before_bend(@peak.ground(), @peak.seed, trail, report.chosen_bend)
+  station_crew(:waiting(Rework { previous: report.outcome, kept }), kept)
 }
 
 pub fn start_over() {
   if @phase != :report and @rework is some(rework) {
-    station_crew(:waiting, rework.kept)
+    station_crew(:waiting(rework), rework.kept)
   } else {
     choose(@peak)
   }
@@ -103,39 +130,29 @@ pub fn start_over() {
 
 pub fn keep_old_trail() {
   previous = @rework?.previous else return
-  reopen(previous)
+  @state = :report(Report(previous))
 }
 
 // Only the line is trusted. It's logged again, in case it was saved with too low a score.
 pub fn rework_best() {
   trail = @best_trail else return
   best = outcome_of(Climb.along(@peak.ground(), @peak.seed, trail, top_row))
-  log(best.last())
-  reopen(best)
-}
-
-// Goes straight to the report of a trail that was finished earlier.
-fn reopen(earlier: Outcome) {
-  @phase = :report
-  @outcome = earlier
-  @chosen_bend = costliest(earlier.bends)
-  @is_new_best = false
-  @rework = none
+  _ = log(best.last())
+  @state = :report(Report(best))
 }
 
 // The crew stands a step short of the trail's end, so the way that it will set off is already dug.
-fn station_crew(idle: Phase, start: Climb) {
-  @phase = idle
+fn station_crew(idle: State, start: Climb) {
+  @state = idle
   @is_paused = false
   @climb = start
   @progress = F64(start.trail.end().row - 1)
-  @outcome = none
   @season_seconds = 0.0
 }
 
 pub fn start() {
   if @phase is not :ready | :waiting { return }
-  @phase = :climbing
+  @state = :climbing(@rework)
   sound.start()
 }
 
@@ -181,15 +198,15 @@ fn dig(seconds: F64) {
   }
 
   if @phase == :climbing and @progress >= F64(top_row) { reach_summit() }
-  if @progress >= F64(top_row) + summit_rest { @phase = :season }
+  if @progress >= F64(top_row) + summit_rest and @state is :summit(report) {
+    @state = :season(report)
+  }
 }
 
 fn reach_summit() {
   finished = outcome_of(@climb)
-  log(finished.last())
-  @outcome = finished
-  @chosen_bend = costliest(finished.bends)
-  @phase = :summit
+  is_new_best = log(finished.last())
+  @state = :summit(Report(finished, rework: @rework, is_new_best: is_new_best))
   sound.summit()
 }
 
@@ -212,20 +229,23 @@ fn watch(seconds: F64) {
 fn is_raining() -> Bool { @day is some(day) and day.storm > 0.0 }
 
 pub fn end_season() {
-  if @phase != :season { return }
-  @phase = :report
+  :season(report) = @state else return
+  @state = :report(report)
   @is_paused = false
-  if @outcome is some(outcome) { sound.verdict(stars_for(outcome.last().score.percent())) }
+  sound.verdict(stars_for(report.outcome.last().score.percent()))
 }
 
-pub fn choose_bend(position: Int) { @chosen_bend = position }
+pub fn choose_bend(position: Int) {
+  if edit @state is :report(report) { report.chosen_bend = position }
+}
 
-fn log(survey: Survey) {
+// Offers a trail to the logbook, and returns whether it beat an earlier score.
+fn log(survey: Survey) -> Bool {
   mountain = @peak
   entry = Entry { percent: survey.score.percent(), columns: survey.trail.columns() }
 
   has_climbed_before = @logbook.best(mountain) is not none
-  @is_new_best = @saved.change(it => it.offer(mountain, entry)) and has_climbed_before
+  @saved.change(it => it.offer(mountain, entry)) and has_climbed_before
 }
 
 // The crew waits for a player who has gone to another window.

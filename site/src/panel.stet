@@ -42,13 +42,7 @@ pub view Trailhead() {
 pub view Worksite() {
   live climbed = game.progress.floor().to_int_clamped(0, top_row)
 
-  <div class="steering">
-    <h2>
-      if game.phase == :summit { "Summit!" } else { {game.peak.title} }
-    </h2>
-    <progress aria-label="Height climbed" max={top_row} value={@climbed}></progress>
-    if game.phase == :waiting { <StartButton/> } else { <Steering/> }
-  </div>
+  <Steering climbed={@climbed}/>
   <dl class="figures">
     <div><dt>"Steps dug"</dt><dd>"{@climbed + 1} of {top_row + 1}"</dd></div>
     <div><dt>"Hairpins"</dt><dd>{game.climb.trail.hairpins()}</dd></div>
@@ -65,19 +59,16 @@ pub view Worksite() {
   <FieldGuide/>
 }
 
-view Steering() {
-  <button
-    class="primary big"
-    disabled={game.phase == :summit or game.is_paused}
-    on.click={game.turn()}
-  >
-    <Icon name={icons.arrow_left_right}/>"Turn"
-  </button>
-  if game.dashed_line is not none {
-    <button class="finish" disabled={game.is_paused} on.click={game.finish_on_dashed_line()}>
-      <Icon name={icons.flag}/>"Finish on the dashed line"
-    </button>
-  }
+// The top of the worksite: how far up the crew is, and the buttons that send it on.
+view Steering(climbed: Int) {
+  <div class="steering">
+    <h2>
+      if game.phase == :summit { "Summit!" } else { {game.peak.title} }
+    </h2>
+    <progress aria-label="Height climbed" max={top_row} value={climbed}></progress>
+    if game.phase == :waiting { <StartButton/> } else { <TurnButton/> }
+    if game.phase == :climbing and game.dashed_line is not none { <FinishButton/> }
+  </div>
 }
 
 pub view Summer(outcome: Outcome, day: Day) {
@@ -123,6 +114,22 @@ view Buttons(label: Str, children: view()) {
 view StartButton() {
   <button class="primary big" on.click={game.start()}>
     <Icon name={icons.pickaxe}/>"Start digging"
+  </button>
+}
+
+view TurnButton() {
+  <button
+    class="primary big"
+    disabled={game.phase == :summit or game.is_paused}
+    on.click={game.turn()}
+  >
+    <Icon name={icons.arrow_left_right}/>"Turn"
+  </button>
+}
+
+view FinishButton() {
+  <button class="finish" disabled={game.is_paused} on.click={game.finish_on_dashed_line()}>
+    <Icon name={icons.flag}/>"Finish on the dashed line"
   </button>
 }
 

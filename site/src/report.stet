@@ -20,7 +20,7 @@ import ./rules/season { Season }
 import ./rules/survey { Survey }
 
 // The two maps zoom and pan together.
-pub view Maps(outcome: Outcome) {
+pub view Maps(outcome: Outcome, chosen_bend: Int) {
   var zoom = Zoom()
 
   <div class="maps">
@@ -36,7 +36,7 @@ pub view Maps(outcome: Outcome) {
       title="After"
       when="the last storm"
       survey={outcome.last()}
-      chosen={outcome.bends[game.chosen_bend]}
+      chosen={outcome.bends[chosen_bend]}
       on.tap={game.choose_bend(closest_bend(outcome.season.trail, outcome.bends, value))}
       zoom={edit @zoom}
     />
@@ -99,8 +99,8 @@ fn draw_map(pen: Pen, survey: Survey, chosen: read Bend?) {
   draw_survey(pen, survey, chosen)
 }
 
-pub view Report(outcome: Outcome) {
-  live score = outcome.last().score
+pub view Report(report: game.Report) {
+  live score = report.outcome.last().score
 
   <div class="verdict">
     <h2 tabindex="-1" autofocus>
@@ -108,15 +108,15 @@ pub view Report(outcome: Outcome) {
     </h2>
     <p class="rating">
       <Stars count={stars_for(@score.percent())}/><span>{next_star(@score)}</span>
-      if game.rework is some(rework) {
+      if report.rework is some(rework) {
         <span class="badge">{comparison(@score, rework.previous.last().score)}</span>
       }
-      if game.is_new_best { <span class="badge warning">"New best"</span> }
+      if report.is_new_best { <span class="badge warning">"New best"</span> }
     </p>
   </div>
-  <BendCost bends={outcome.bends}/>
-  if game.rework is not none { <KeepOldTrail/> }
-  <p class="lead">{advice(outcome)}</p>
+  <BendCost bends={report.outcome.bends} chosen={report.chosen_bend}/>
+  if report.rework is not none { <KeepOldTrail/> }
+  <p class="lead">{advice(report.outcome)}</p>
   <div class="row">
     <button class="primary" on.click={game.choose(game.peak)}>
       <Icon name={icons.rotate_ccw}/>"Try again"
@@ -126,8 +126,8 @@ pub view Report(outcome: Outcome) {
     </button>
   </div>
   <div><Fates score={@score}/><Marks/></div>
-  <StoneCount rockfall={outcome.last().rockfall}/>
-  <Cutters season={outcome.season}/>
+  <StoneCount rockfall={report.outcome.last().rockfall}/>
+  <Cutters season={report.outcome.season}/>
 }
 
 // The key to what's on the map besides the trail.

@@ -20,7 +20,7 @@ pub view Stage() {
       game.progress,
       game.climb.turns_owed,
       game.day,
-      game.logbook
+      game.dashed_line
 
     if @pen is some(pen) { draw_frame(pen) }
   }
@@ -54,7 +54,8 @@ pub view Stage() {
 
 fn draw_frame(pen: Pen) {
   mountain.draw(pen, game.peak)
-  if game.outcome is some(outcome) and game.day is some(day) {
+  if game.state is :season(report) and game.day is some(day) {
+    outcome = report.outcome
     walks = outcome.season.months[day.month].walks
     draw_day(pen, day, walks, outcome.surveys[day.month], outcome.surveys[day.month + 1])
   } else {
