@@ -1,5 +1,4 @@
 // The end of a game: the maps from before and after the season, and the score.
-import browser
 import icons { Icon }
 import page
 import extra/gestures { Pointers }
@@ -7,12 +6,12 @@ import extra/zoomable { Zoom, Zoomable }
 import ./bend { BendCost, KeepOldTrail }
 import ./figures { Fates, Shirt, Stars, StoneCount }
 import ./game { Outcome }
+import ./picture/canvases { Canvas }
 import ./picture/colors { bend_color, gully_bank_color, gully_color, track_color }
 import ./picture/layout { Point }
 import ./picture/map { closest_bend, draw_survey }
 import ./picture/mountain
 import ./picture/pen { Pen, wash }
-import ./picture/resets { lasting_pen_for }
 import ./rules/bends { Bend }
 import ./rules/hikers { Kind }
 import ./rules/score { Score, corners_cut, star_scores, stars_for, worst_harm }
@@ -52,14 +51,8 @@ view Map(
   chosen: read Bend? = none,
   on.tap: Point,
 ) {
-  var pen: Pen? = none
   var pointers = Pointers()
-
-  task draw {
-    restart on @pen, resets.wiped_canvases, survey, chosen
-
-    if @pen is some(pen) { draw_map(pen, survey, chosen) }
-  }
+  live scene: (read Survey, read Bend?) = (survey, chosen)
 
   fn lift(event: PointerEvent) {
     if not @pointers.lift(in_window(event)) { return }
@@ -76,13 +69,14 @@ view Map(
   >
     <figcaption><b>{title}</b>" {when}"</figcaption>
     <Zoomable label="{title} map" zoom={edit @zoom} most={4.0}>
-      <canvas
+      <Canvas
         id={id}
         role="img"
         aria-label="{title}: {survey.score.percent()}% of the trail is in use"
-        on.mount={@pen = lasting_pen_for(element)}
+        shows={@scene}
+        on.draw={draw_map(value, survey, chosen)}
         on.pointerdown={if event.button == 0 { @pointers.press(in_window(event)) }}
-      ></canvas>
+      />
     </Zoomable>
   </figure>
 }

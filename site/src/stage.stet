@@ -1,39 +1,28 @@
 // The mountain that's played on.
-import browser
 import icons { Icon }
 import ./game
+import ./picture/canvases { Canvas }
 import ./picture/climbing { draw_climb }
 import ./picture/mountain
 import ./picture/path { draw_old_line }
 import ./picture/pen { Pen }
-import ./picture/resets { lasting_pen_for }
 import ./picture/summer { draw_day }
 import ./rules/season { month_names }
 
 pub view Stage() {
-  var pen: Pen? = none
-
-  task draw {
-    restart on @pen,
-      resets.wiped_canvases,
-      game.peak,
-      game.progress,
-      game.climb.turns_owed,
-      game.day,
-      game.dashed_line
-
-    if @pen is some(pen) { draw_frame(pen) }
-  }
+  // Whatever changes the picture changes one of these too.
+  live scene = (game.peak, game.progress, game.climb.turns_owed, game.day, game.dashed_line)
 
   // A turn can't wait for the finger to lift, but a start has to, since the touch may be a scroll.
   <div class="stage" role="presentation" data-phase={game.phase.name} on.click={game.start()}>
-    <canvas
+    <Canvas
       id="mountain"
       role="img"
       aria-label={description()}
-      on.mount={@pen = lasting_pen_for(element)}
+      shows={@scene}
+      on.draw={draw_frame(value)}
       on.pointerdown={if event.button == 0 { game.turn() }}
-    ></canvas>
+    />
     if game.phase is :ready | :waiting { <p class="caption">"Tap the mountain to start"</p> }
     if game.phase == :climbing and game.climb.trail.hairpins() == 0 {
       <p class="caption">"Tap or press Space to turn"</p>

@@ -5,33 +5,13 @@ import ../rules/grid { Spot, all_spots, columns, rows, top_row }
 import ../rules/ground { Cover, Ground }
 import ../rules/peaks { Peak }
 import ./backdrop
+import ./canvases { draw_painting }
 import ./layout { Point, column_width, foot, point_of, row_height, width }
 import ./moods { Mood, mood_of }
-import ./pen { Pen, line, outline, oval, pen_for, polygon, wash }
-import ./resets
-
-var paintings = Map<Peak, HTMLCanvasElement>()
+import ./pen { Pen, line, outline, oval, polygon, wash }
 
 pub fn draw(pen: Pen, peak: Peak) {
-  if not @paintings.has(peak) { @paintings[peak] = paint(peak) }
-  if @paintings.get(peak) is some(painting) { pen.draw_image(painting, 0, 0, width, layout.height) }
-}
-
-fn paint(peak: Peak) -> HTMLCanvasElement {
-  canvas = document.create_element("canvas")
-  if pen_for(canvas) is some(pen) { draw_scene(pen, peak) }
-  forget_after_reset(canvas)
-  canvas
-}
-
-// A reset wipes the paintings too, so the first one that hears of it has them all painted afresh.
-action forget_after_reset(painting: HTMLCanvasElement) {
-  overlap if running
-
-  await painting.next_contextrestored()
-  @paintings.clear()
-  resets.note_wiped_canvas()
-  forget_after_reset.stop()
+  draw_painting(pen, peak.name, blank => draw_scene(blank, peak))
 }
 
 fn draw_scene(pen: Pen, peak: Peak) {
