@@ -1,8 +1,8 @@
 // The state of the game, and the clock that moves it along.
 import storage
 import ./rules/bends { Bend, bends_of, costliest }
-import ./rules/calendar { Day, day_at }
-import ./rules/climb { Climb, steps_per_second, summit_rest }
+import ./rules/calendar { Day, day_at, steps_per_second, summit_rest }
+import ./rules/climb { Climb }
 import ./rules/grid { Column, top_row }
 import ./rules/logbook { Entry, Logbook }
 import ./rules/peaks { Peak }

@@ -1,7 +1,6 @@
 // Stones as they roll and where they lie. Each one replays the path that the rules gave it.
 import browser
-import ../rules/calendar { Day, storm_seconds }
-import ../rules/climb { steps_per_second, summit_rest }
+import ../rules/calendar { Day, steps_per_second, storm_seconds, summit_rest }
 import ../rules/grid { top_row }
 import ../rules/stones { Stone }
 import ./layout { Point, foot, point_of }

@@ -1,5 +1,4 @@
 import random
-import ../rules/climb { summit_rest }
 import ../rules/grid { Row, Spot, top_row }
 import ../rules/peaks { Peak }
 import ../rules/slopes { even_slope, season_on, zigzag }

@@ -1,5 +1,10 @@
-// How the season is spread over the seconds that it takes to watch.
+// How the climb and the season are spread over the seconds that they take to watch.
 import ./season
+
+pub const steps_per_second = 5.0
+
+// The crew rests at the top for as long as this many steps take, while the last stones land.
+pub const summit_rest = 14.0
 
 // June goes slowly enough to follow one hiker, and the other months hurry by.
 const hiking_seconds: List<F64> = [7.0, 4.0, 3.5, 3.5]
