@@ -57,6 +57,11 @@ These are the choices that SPEC.md left open.
 - Turn ignores a press for half a second after Start digging, which it takes for a double press. Taps on the mountain all count.
 - The letter keys need a Latin keyboard layout. The buttons work with any.
 - High-contrast mode blanks the samples in the color keys.
+- A saved score that's higher than its line earns keeps better trails out, until one beats that score.
+- The report's buttons can appear where Skip to the end was. A slow second press may then land on Next mountain or Keep the old trail, and the new trail is lost unless it's the best.
+- In a small window, such as 375 by 553 or 568 by 320, Turn is below the fold. Tapping the mountain still turns the crew.
+- During the climb, a buried step looks sound for a moment while one more stone rolls to it.
+- Tapping once a second can win three stars on Larch Knob, with no need to read the slope. Taps at rows 2, 7, 12 and so on score 82%.
 
 ## What's proved
 
