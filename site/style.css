@@ -289,7 +289,7 @@ body { align-content: start }
 h1 { font-size: 1.3rem }
 .stage { position: relative; justify-self: center; width: min(100%, (100dvh - 60px) * 0.8) }
 
-/* The panel may be out of view, so Finish takes the title's place, and leaves 6rem for the tools. */
+/* The panel may be out of view, so Finish takes the title's place. The tools keep 6rem. */
 .game:has(.finish) { position: relative }
 .game:has(.finish) h1 { opacity: 0 }
 .panel:has(.finish) { position: static }
@@ -309,8 +309,8 @@ h1 { font-size: 1.3rem }
   h1 { font-size: 2.1rem }
   .stage { position: sticky; top: 20px; width: min((100dvh - 40px) * 0.8, var(--room-beside-panel)) }
 
-  /* If the mountain's name is above the fold, Finish goes beside that instead. It's still well above
-     Start digging's place, where the next tap is meant for Turn. */
+  /* If the mountain's name is above the fold, Finish goes beside that instead. It's still well
+     above Start digging's place, where the next tap is meant for Turn. */
   @media (height >= 240px) {
     .game:has(.finish) { position: static }
     .game:has(.finish) h1 { opacity: 1 }

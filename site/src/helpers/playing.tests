@@ -52,8 +52,7 @@ pub fn start_rework(tab: BrowserTab) {
   tab.press("space")
 }
 
-// The rest are for a crew that's already digging. This waits until it's between the step before
-// this row and the row itself.
+// Waits until the crew is between the step before this row and the row itself.
 pub fn dig_to(tab: BrowserTab, row: Int) {
   wait(200ms * max(row - steps_dug(tab) - 1, 0))
   while steps_dug(tab) < row { wait(100ms) }
@@ -70,6 +69,7 @@ pub fn turn_at(tab: BrowserTab, row: Int) {
   tab.press("space")
 }
 
+// These two leave a crew that's already digging to go the rest of the way by itself.
 pub fn dig_to_season(tab: BrowserTab) { wait(200ms * (172 - steps_dug(tab))) }
 
 pub fn dig_to_report(tab: BrowserTab) {
